@@ -1,0 +1,28 @@
+// Clicks in the Cave: a race through an unseen cave, for two to five players with line clients.
+
+import cli
+import net
+import tasks
+import server/listener
+import ./roost { Shared }
+import ./talk
+
+data Options is cli.Cli {
+  listen: net.Address,  // where players connect, as HOST:PORT
+}
+
+// The exit code is 2 for a bad option, and 1 for any other failure.
+fn main() {
+  Options { listen: address } = cli.read<Options>("cave")
+  with Shared = roost.new() {
+    has_listened = listener.serve(
+      address.host,
+      address.port,
+      talk.options,
+      port => Console.line("listening on {address.line_with_port(port)}"),
+      connection => talk.handle_connection(edit connection),
+      talk.send_goodbye,
+    )
+    if not has_listened { tasks.quit(1) }
+  }
+}

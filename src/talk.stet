@@ -1,0 +1,72 @@
+// Handles one connection: it asks for a name, and then passes lines in and the outbox out.
+import net
+import shared_state
+import tasks
+import server/listener
+import ./player { Name, PlayerId, max_name_size }
+import ./roost { Shared }
+
+const max_line_size = 256
+
+pub const options: listener.Options = listener.Options {
+  shutdown_timeout: 4s,
+  files_per_connection: 0,
+  memory_per_connection: 256 << 10,  // a full chart, a full outbox and a share of the cave
+  limits: tasks.Limits { cpu: :per_slice(10s), memory: 16 << 20 },
+}
+
+// However the connection ends, its Guest is dropped, and the player leaves.
+unique type Guest { id: PlayerId } cleanup leave(id)
+
+fn leave(id: PlayerId) {
+  shared_state.change(Shared, (state, tx) => state.leave(edit tx, id))
+}
+
+pub fn handle_connection(edit connection: listener.Connection) {
+  guest = admit(edit connection) else return
+  connection.idle_timeout = forever  // A player may wait in silence for rivals.
+  loop {
+    outbox = shared_state.change(Shared, (state, _) => state.take_outbox(guest.id))
+    connection.send(outbox.text)
+    if outbox.is_last { return }
+
+    connection.mark_idle()
+    line = connection.read_line_or(
+      max_line_size,
+      roost.output_signal(guest.id),
+      () => shared_state.read(Shared, state => state.has_output(guest.id)),
+    ) else continue
+
+    if line.trim() == "quit" { return connection.send("Goodbye.\n") }
+  }
+}
+
+// Asks until it gets a free name. A line that isn't a name ends the connection, since the client
+// may be speaking some other protocol.
+fn admit(edit connection: listener.Connection) -> Guest? {
+  connection.send("Clicks in the Cave. What is your name?\n")
+  loop {
+    connection.mark_idle()
+    name = Name.of(connection.read_line(max_line_size).trim().utf8_lossy()) else {
+      connection.send("A name is 1 to {max_name_size} plain letters or digits. Goodbye.\n")
+      return none
+    }
+
+    if shared_state.change(Shared, (state, tx) => state.join(edit tx, name)) is some(id) {
+      return Guest { id }
+    }
+
+    connection.send("That name is taken. What is your name?\n")
+  }
+}
+
+// The listener calls this whenever a connection ends, unless handle_connection returned normally.
+pub fn send_goodbye(socket: net.Conn, reason: listener.EndReason) {
+  match reason {
+    :full => _ = Net.write(socket, "The cave is full. Try again later.\n")
+    :draining => _ = Net.write(socket, "The server is shutting down.\n")
+    :idle => _ = Net.write(socket, "You were silent for too long. Goodbye.\n")
+    :too_long => _ = Net.write(socket, "That line is too long. Goodbye.\n")
+    :stopped(_) | :closed | :aborted => {}
+  }
+}
