@@ -1,0 +1,95 @@
+// Shortest paths through open passages. Sound spreads along these, and birds fly along them.
+import ./grid { Spot, are_neighbors, beside }
+
+// The spots that are open. Every other spot is rock.
+pub type Passages = Set<Spot>
+
+// Whether a path of at most `steps` steps leads from `from` to `to`, with no rock anywhere on it.
+pub spec fn is_within(passages: Passages, from: Spot, to: Spot, steps: Int) -> Bool {
+  decreases steps
+
+  if steps < 0 or not passages.has(to) { return false }
+  to == from or any via in passages {
+    steps > 0 and are_neighbors(via, to) and is_within(passages, from, via, steps - 1)
+  }
+}
+
+// A path that's short enough for one limit is short enough for a higher one.
+pub proof fn within_more(passages: Passages, from: Spot, to: Spot, steps: Int, more: Int) {
+  decreases steps
+  claim if steps <= more and is_within(passages, from, to, steps) {
+    is_within(passages, from, to, more)
+  }
+
+  if steps > 0 {
+    prove every via in passages {
+      if steps <= more and is_within(passages, from, via, steps - 1) {
+        is_within(passages, from, via, more - 1)
+      }
+    } by {
+      within_more(passages, from, via, steps - 1, more - 1)
+    }
+  }
+}
+
+// The length of the shortest path to each spot that's within `range` steps of `from`.
+pub fn distances(passages: Passages, from: Spot, range: Size) -> Map<Spot, Size> {
+  require passages.has(from)
+  claim every spot: Spot { result.has(spot) == is_within(passages, from, spot, range) }
+  claim every spot, steps in result {
+    steps <= range
+      and is_within(passages, from, spot, steps)
+      and not is_within(passages, from, spot, steps - 1)
+  }
+
+  var reached = Map<Spot, Size>(), wave = Set<Spot>()
+  reached[from] = 0
+  wave.add(from)
+  for done in 0..range {
+    invariant every spot: Spot { reached.has(spot) == is_within(passages, from, spot, done) }
+    invariant every spot: Spot {
+      wave.has(spot) == (reached.has(spot) and not is_within(passages, from, spot, done - 1))
+    }
+
+    invariant every spot, steps in reached {
+      steps <= done
+        and is_within(passages, from, spot, steps)
+        and not is_within(passages, from, spot, steps - 1)
+    }
+
+    prove every spot: Spot {
+      if is_within(passages, from, spot, done) { is_within(passages, from, spot, done + 1) }
+    } by {
+      within_more(passages, from, spot, done, done + 1)
+    }
+
+    wave = next_wave(passages, reached, wave)
+    prove every spot: Spot {
+      wave.has(spot) == (is_within(passages, from, spot, done + 1) and not reached.has(spot))
+    }
+
+    record(edit reached, wave, done + 1)
+  }
+
+  reached
+}
+
+// The open spots beside the wave that haven't been reached yet.
+fn next_wave(passages: Passages, reached: Map<Spot, Size>, wave: Set<Spot>) -> Set<Spot> {
+  claim every spot: Spot {
+    result.has(spot)
+      == (passages.has(spot)
+        and not reached.has(spot)
+        and any via in wave { are_neighbors(via, spot) })
+  }
+
+  beside(wave).filter(spot => passages.has(spot) and not reached.has(spot))
+}
+
+fn record(edit reached: Map<Spot, Size>, wave: Set<Spot>, steps: Size) {
+  claim every spot: Spot {
+    reached.get(spot) == if wave.has(spot) { steps } else { (old reached).get(spot) }
+  }
+
+  for spot in wave { reached[spot] = steps }
+}
