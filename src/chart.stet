@@ -1,0 +1,56 @@
+// One bird's chart of the cave.
+import ./cave { Cave, Worth }
+import ./grid { Spot }
+
+// A bird's place in the order of turns, from 0.
+pub type Seat = Size
+
+// Whose nest is on each ledge that has one.
+pub type Nests = Map<Spot, Seat>
+
+pub type Mark = rock | passage | faint_ledge | ledge(Worth) | nest(owner: Seat)
+
+// A faint sound tells a ledge from a passage, but not what it's worth or whether it's taken.
+pub type Clarity = faint | clear
+
+pub type Chart = Map<Spot, Mark>
+
+// A ledge's mark can be out of date, since a rival may have nested there unheard.
+pub spec fn is_true(mark: Mark, cave: Cave, nests: Nests, spot: Spot) -> Bool {
+  match mark {
+    :rock => not cave.passages.has(spot)
+    :passage => cave.passages.has(spot) and not cave.ledges.has(spot)
+    :faint_ledge => cave.ledges.has(spot)
+    :ledge(worth) => cave.ledges.get(spot) == worth
+    :nest(owner) => nests.get(spot) == owner
+  }
+}
+
+pub spec fn is_truthful(chart: Chart, cave: Cave, nests: Nests) -> Bool {
+  every spot, mark in chart { is_true(mark, cave, nests, spot) }
+}
+
+pub fn mark_for(cave: Cave, nests: Nests, spot: Spot, clarity: Clarity) -> Mark {
+  claim is_true(result, cave, nests, spot)
+
+  if not cave.passages.has(spot) { return :rock }
+  worth = cave.ledges.get(spot) else return :passage
+  if clarity is :faint { return :faint_ledge }
+  if nests.get(spot) is some(owner) { :nest(owner) } else { :ledge(worth) }
+}
+
+// Adds the spots to the chart. A faint mark never replaces one that's already there.
+pub fn note(edit chart: Chart, cave: Cave, nests: Nests, spots: Set<Spot>, clarity: Clarity) {
+  claim every spot: Spot {
+    chart.has(spot) == ((old chart).has(spot) or spots.has(spot))
+  }
+
+  claim every spot: Spot { spots.has(spot) or chart.get(spot) == (old chart).get(spot) }
+  claim if is_truthful(old chart, cave, nests) { is_truthful(chart, cave, nests) }
+
+  for spot in spots {
+    if clarity is :clear or not chart.has(spot) {
+      chart[spot] = mark_for(cave, nests, spot, clarity)
+    }
+  }
+}
