@@ -62,9 +62,11 @@ pub fn wall_distance(
   none
 }
 
-// The bearing is each side on which the sound arrives first, so it follows the passages, and it's
-// empty if the two birds are on the same spot.
-pub data Hearing { bearing: List<Direction>, scrap: Set<Spot> }
+// Each side on which a sound arrives first, so it follows the passages. It's empty if the two birds
+// are on the same spot.
+pub type Bearing = List<Direction>
+
+pub data Hearing { bearing: Bearing, scrap: Set<Spot> }
 
 pub fn overhear(cave: Cave, caller: Spot, click: Click, listener: Spot) -> Hearing? {
   require cave.passages.has(caller), cave.passages.has(listener)

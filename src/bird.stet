@@ -1,0 +1,155 @@
+// A bird, and how what it hears and touches gets onto its chart.
+import ./cave { Cave }
+import ./chart { Chart, Clarity, Nests, Seat, is_truthful, note }
+import ./flight { Flight, Route, fly }
+import ./grid { Spot }
+import ./paths { is_within }
+import ./sound { Bearing, Click, carries, echo, echoes, overhear }
+
+pub data Bird { spot: Spot, chart: Chart }
+
+pub spec fn fits_cave(bird: Bird, cave: Cave, nests: Nests) -> Bool {
+  cave.passages.has(bird.spot) and is_truthful(bird.chart, cave, nests)
+}
+
+// Whether the two charts are the same, apart from spots that pass the test.
+pub spec fn differs_only(before: Chart, after: Chart, may_differ: fn(Spot) -> Bool) -> Bool {
+  every spot: Spot { after.get(spot) == before.get(spot) or may_differ(spot) }
+}
+
+// Whether a bird that's at `here` hears the spot, when a click is made at `from`.
+pub spec fn hears(
+  cave: Cave,
+  from: Spot,
+  click: Click,
+  here: Spot,
+  is_caller: Bool,
+  spot: Spot,
+) -> Bool {
+  if is_caller { return echoes(cave.passages, from, click, spot) }
+  is_within(cave.passages, from, here, click.range)
+    and carries(cave.passages, from, click, here, spot)
+}
+
+pub fn Bird.touch_ground(edit self, cave: Cave, nests: Nests) {
+  note(edit @chart, cave, nests, Set.of([@spot]), :clear)
+}
+
+pub fn Bird.fly(edit self, cave: Cave, nests: Nests, route: Route) -> Flight {
+  flight = fly(cave.passages, @spot, route)
+  @spot = flight.trail[flight.steps()]
+  note(edit @chart, cave, nests, flight.touched(), :clear)
+  flight
+}
+
+// Lets each bird hear the click, and returns the bearing that each one gets.
+pub fn spread_click(
+  edit birds: List<Bird>,
+  cave: Cave,
+  nests: Nests,
+  caller: Seat,
+  click: Click,
+) -> List<Bearing?> {
+  claim birds.size == (old birds).size == result.size
+  claim every seat, bird in birds {
+    has_heard(
+      (old birds)[seat],
+      bird,
+      result[seat],
+      cave,
+      nests,
+      (old birds)[caller].spot,
+      click,
+      seat == caller,
+    )
+  }
+
+  from = birds[caller].spot
+  var bearings = List<Bearing?>()
+  for seat in 0..birds.size {
+    invariant bearings.size == seat and birds.size == (old birds).size
+    invariant every done in 0..seat {
+      has_heard(
+        (old birds)[done],
+        birds[done],
+        bearings[done],
+        cave,
+        nests,
+        from,
+        click,
+        done == caller,
+      )
+    }
+
+    invariant every later in seat..birds.size { identical(birds[later], (old birds)[later]) }
+
+    bearings.push(birds[seat].hear(cave, nests, from, click, seat == caller))
+  }
+
+  bearings
+}
+
+pub spec fn has_heard(
+  before: Bird,
+  after: Bird,
+  bearing: Bearing?,
+  cave: Cave,
+  nests: Nests,
+  from: Spot,
+  click: Click,
+  is_caller: Bool,
+) -> Bool {
+  after.spot == before.spot
+    and (fits_cave(after, cave, nests) or not fits_cave(before, cave, nests))
+    and (bearing is not none)
+      == (not is_caller and is_within(cave.passages, from, before.spot, click.range))
+    and differs_only(
+      before.chart,
+      after.chart,
+      spot => hears(cave, from, click, before.spot, is_caller, spot),
+    )
+}
+
+fn Bird.hear(
+  edit self,
+  cave: Cave,
+  nests: Nests,
+  from: Spot,
+  click: Click,
+  is_caller: Bool,
+) -> Bearing? {
+  claim has_heard(old self, self, result, cave, nests, from, click, is_caller)
+
+  if is_caller {
+    clarity: Clarity = if click is :soft { :clear } else { :faint }
+    note(edit @chart, cave, nests, echo(cave.passages, from, click), clarity)
+    return none
+  }
+
+  hearing = try overhear(cave, from, click, @spot)
+  note(edit @chart, cave, nests, hearing.scrap, :faint)
+  hearing.bearing
+}
+
+// Every bird that's on the ledge feels the new nest.
+pub fn notice_nest(edit birds: List<Bird>, cave: Cave, nests: Nests, ledge: Spot) {
+  claim birds.size == (old birds).size
+  claim every seat, bird in birds { has_noticed((old birds)[seat], bird, cave, nests, ledge) }
+
+  for seat in 0..birds.size {
+    invariant birds.size == (old birds).size
+    invariant every done in 0..seat {
+      has_noticed((old birds)[done], birds[done], cave, nests, ledge)
+    }
+
+    invariant every later in seat..birds.size { identical(birds[later], (old birds)[later]) }
+
+    if birds[seat].spot == ledge { birds[seat].touch_ground(cave, nests) }
+  }
+}
+
+pub spec fn has_noticed(before: Bird, after: Bird, cave: Cave, nests: Nests, ledge: Spot) -> Bool {
+  after.spot == before.spot
+    and (fits_cave(after, cave, nests) or not fits_cave(before, cave, nests))
+    and differs_only(before.chart, after.chart, spot => spot == ledge and spot == before.spot)
+}

@@ -1,0 +1,152 @@
+// The rules of one night in the cave.
+import ./bird { Bird, differs_only, fits_cave, hears, notice_nest, spread_click }
+import ./cave { Cave, Worth }
+import ./chart { Chart, Nests, Seat }
+import ./flight { Flight, Route, follows }
+import ./grid { Direction, Spot }
+import ./paths { is_within }
+import ./sound { Bearing, Click, wall_distance }
+import ./turns { FlockSize, Rounds, Turns }
+
+pub type Move = fly(Route) | click(Click) | nest | rest
+pub type Refusal = not_your_turn | no_ledge | ledge_taken
+
+// What came of a move. For a click, `bearings` has an entry for each seat, which is none for the
+// caller and for the birds that heard nothing.
+pub type Outcome =
+  | flew(Flight)
+  | clicked(walls: List<(Direction, Size?)>, bearings: List<Bearing?>)
+  | nested(Worth)
+  | rested
+
+pub type Game {
+  pub readonly cave: Cave,
+  pub readonly birds: List<Bird>,
+  pub readonly nests: Nests,
+  pub readonly turns: Turns,
+}
+  claim @birds.size == @turns.is_present.size
+  claim every spot, _ in @nests { @cave.ledges.has(spot) }
+  // No bird is ever inside rock, and no chart lies.
+  claim every bird in @birds { fits_cave(bird, @cave, @nests) }
+
+pub fn Game.new(take cave: Cave, flock_size: FlockSize, rounds: Rounds) -> Game {
+  // Every bird starts at the entrance, and knows of no other spot.
+  claim every bird in result.birds {
+    bird.spot == result.cave.entrance and every spot, _ in bird.chart { spot == bird.spot }
+  }
+
+  var bird = Bird { spot: cave.entrance, chart: Chart() }
+  bird.touch_ground(cave, Nests())
+  Game {
+    cave,
+    birds: List.filled(flock_size, bird),
+    nests: Nests(),
+    turns: Turns(flock_size, rounds),
+  }
+}
+
+// Whether the bird at `seat` hears or touches the spot, when the one at `mover` makes this move.
+spec fn senses(
+  game: Game,
+  mover: Seat,
+  move: Move,
+  outcome: Outcome,
+  seat: Int,
+  spot: Spot,
+) -> Bool {
+  (from, here) = (game.birds[mover].spot, game.birds[seat].spot)
+  match move {
+    :fly(_) =>
+      seat == mover and outcome is :flew(flight) and (flight.trail.has(spot) or flight.wall == spot)
+    :click(click) => hears(game.cave, from, click, here, seat == mover, spot)
+    :nest => spot == from and spot == here
+    :rest => false
+  }
+}
+
+pub fn Game.play(edit self, mover: Seat, move: Move) -> Outcome {
+  require mover < @birds.size
+
+  // A move is refused only out of turn, or for a nest that isn't on a free ledge.
+  claim succeeds
+    == (old @turns.current == mover
+      and (move is not :nest
+        or (@cave.ledges.has((old @birds)[mover].spot)
+          and not (old @nests).has((old @birds)[mover].spot))))
+  claim if fails { identical(self, old self) } else { @turns.left() < (old @turns).left() }
+  claim identical(@cave, old @cave) and @turns.is_present == old @turns.is_present
+
+  // A chart changes only where its owner heard or touched something.
+  claim if succeeds {
+    every seat, bird in @birds {
+      differs_only(
+        (old @birds)[seat].chart,
+        bird.chart,
+        spot => senses(old self, mover, move, result, seat, spot),
+      )
+    }
+  }
+
+  // A rival hears a click exactly when there's an open path within its range.
+  claim if succeeds and move is :click(click) {
+    result is :clicked(_, bearings)
+      and bearings.size == @birds.size
+      and every seat, bird in @birds {
+        (bearings[seat] is not none)
+          == (seat != mover
+            and is_within(@cave.passages, @birds[mover].spot, bird.spot, click.range))
+      }
+  }
+
+  // A bird moves only by its own flight, which follows its route and stops at rock.
+  claim every seat, bird in @birds {
+    bird.spot == (old @birds)[seat].spot or (seat == mover and move is :fly(_))
+  }
+
+  claim if succeeds and move is :fly(route) {
+    result is :flew(flight)
+      and follows(flight, @cave.passages, (old @birds)[mover].spot, route)
+      and flight.trail.last() == @birds[mover].spot
+  }
+
+  // No nest is ever lost or taken, and one is only added where the mover builds it.
+  claim every spot, owner in old @nests { @nests.get(spot) == owner }
+  claim every spot: Spot {
+    @nests.get(spot)
+      == if succeeds and move is :nest and spot == @birds[mover].spot {
+        mover
+      } else {
+        (old @nests).get(spot)
+      }
+  }
+
+  if @turns.current != mover { fail Refusal.not_your_turn }
+  here = @birds[mover].spot
+  outcome: Outcome = match move {
+    :fly(route) => :flew(@birds[mover].fly(@cave, @nests, route))
+    :click(click) => :clicked(
+      Direction.all.map(side => (side, wall_distance(@cave.passages, here, click, side))),
+      spread_click(edit @birds, @cave, @nests, mover, click),
+    )
+    :nest => {
+      worth = @cave.ledges.get(here) else fail Refusal.no_ledge
+      if @nests.has(here) { fail Refusal.ledge_taken }
+      @nests[here] = mover
+      notice_nest(edit @birds, @cave, @nests, here)
+      :nested(worth)
+    }
+    :rest => :rested
+  }
+
+  @turns.advance()
+  outcome
+}
+
+// The bird's nests stay, and still score.
+pub fn Game.leave(edit self, seat: Seat) {
+  require seat < @birds.size
+  claim identical(self, Game { ..old self, turns: @turns })
+
+  @turns.leave(seat)
+}
