@@ -1,0 +1,118 @@
+import ./drawings { draw_cave }
+import ./grid { Direction }
+
+const ann = PlayerId(10)
+const bo = PlayerId(20)
+
+fn new_night(rows: [Str], rounds: Rounds) -> Night {
+  Night(draw_cave(rows), [Player { id: ann, name: "ann" }, Player { id: bo, name: "bo" }], rounds)
+}
+
+// What ann and bo have been told since the last call.
+fn Night.told(edit self) -> (List<Text>, List<Text>) {
+  messages = @take_messages()
+  (lines_to(messages, ann), lines_to(messages, bo))
+}
+
+fn lines_to(messages: [Message], id: PlayerId) -> List<Text> {
+  text = messages.filter(message => message.to == id).map(message => message.text).join("")
+  text.lines().map(line => copy line)
+}
+
+test "a short night, as each player reads it" {
+  var night = new_night(["E.7"], 3)
+  expect night.told().0 == [
+    "Dusk. You're at the entrance, in the dark. The flock: ann (A), bo (B).",
+    "Round 1 of 3. Your turn, with a score of 0.",
+  ]
+
+  night.play(ann, :fly([:east, :east, :east]))
+  expect night.told()
+    == (
+      ["You fly 2 steps, and bump into rock.", "  ^ . @ ##", "Round 1 of 3. Waiting for bo."],
+      ["Round 1 of 3. Your turn, with a score of 0."],
+    )
+
+  night.play(ann, :nest)
+  night.play(bo, :nest)
+  expect night.told() == (["It isn't your turn."], ["There's no ledge here. It's still your turn."])
+
+  night.play(bo, :click(:loud))
+  expect night.told()
+    == (
+      [
+        "You hear bo's loud click, from the west.",
+        "You're on a free ledge worth 7.",
+        "Round 2 of 3. Your turn, with a score of 0.",
+      ],
+      [
+        "Steps to the wall: north 0, east 2, south 0, west 0.",
+        "    ######",
+        "  ##@ . ? ##",
+        "    ######",
+        "Round 2 of 3. Waiting for ann.",
+      ],
+    )
+
+  night.play(ann, :nest)
+  night.play(bo, :rest)
+  night.play(ann, :rest)
+  _ = night.told()
+  night.play(bo, :rest)
+  expect night.is_over()
+  expect night.told().0 == [
+    "Dawn. Light fills the cave.",
+    "    ######",
+    "  ##^ . A7##",
+    "    ######",
+    "ann (A): 7",
+    "bo (B): 0",
+    "ann wins!",
+  ]
+}
+
+test "a listener is shown its chart when a scrap adds to it" {
+  var night = new_night(["E.....", "#####.", "####3."], 9)
+  night.play(ann, :fly([:east, :east, :east, :east, :east, :south]))
+  night.play(bo, :rest)
+  _ = night.told()
+  night.play(ann, :click(:soft))
+  expect night.told().1 == [
+    "You hear ann's soft click, from the east.",
+    "  @ . . . .",
+    "",
+    "          ?",
+    "Round 2 of 9. Your turn, with a score of 0.",
+  ]
+}
+
+// All that bo reads, if ann flies 24 steps away and then makes these moves.
+fn told_to_distant_rival(moves: [Move]) -> List<Text> {
+  var night = new_night(["E{".".repeat(23)}5.7..", "{"#".repeat(24)}.9..1"], 1000)
+  far: Move = :fly(List.filled(6, Direction.east))
+  for move in List.filled(4, far) + moves {
+    // Flying west could bring her back within range.
+    night.play(ann, if move is :fly(route) and route.has(:west) { :rest } else { move })
+    night.play(ann, :rest)  // This is refused, unless her move was.
+    night.play(bo, :click(:loud))
+  }
+
+  night.told().1
+}
+
+test "a rival who is out of range reads the same, whatever I do" (moves: List<Move>) {
+  some_moves = moves.first_items(20)
+  expect told_to_distant_rival(some_moves) == told_to_distant_rival(some_moves.map(_ => Move.rest))
+}
+
+test "the night goes on without a player who leaves, and tells that player nothing more" {
+  var night = new_night(["E.7"], 2)
+  _ = night.told()
+  night.leave(ann)
+  expect night.told()
+    == ([], ["ann has left the cave.", "Round 1 of 2. Your turn, with a score of 0."])
+  night.play(bo, :click(:loud))
+  night.play(bo, :rest)
+  (to_ann, to_bo) = night.told()
+  expect to_ann == [] and to_bo.last() == "Nobody nested, so nobody wins."
+}
