@@ -6,15 +6,18 @@ import tasks
 import server/listener
 import ./roost { Shared }
 import ./talk
+import ./turns { Rounds }
 
 data Options is cli.Cli {
   listen: net.Address,  // where players connect, as HOST:PORT
+  rounds: Rounds = 24,  // how many turns each bird gets before dawn
+  seed: Int?,           // gives every night the same cave
 }
 
 // The exit code is 2 for a bad option, and 1 for any other failure.
 fn main() {
-  Options { listen: address } = cli.read<Options>("cave")
-  with Shared = roost.new() {
+  Options { listen: address, rounds, seed } = cli.read<Options>("cave")
+  with Shared = roost.new(roost.Settings { rounds, seed }) {
     has_listened = listener.serve(
       address.host,
       address.port,

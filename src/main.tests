@@ -1,11 +1,16 @@
 // These tests run the real main on a simulated network and clock.
 import tasks
 import server/scenarios { checkpoint, close, send_sigterm, wait, write_bytes }
+import ./narration { help }
 
 const greeting = "Clicks in the Cave. What is your name?\n"
 
 fn with_server(scenario: fn()) {
-  scenarios.run(main, settings: ["--listen", "127.0.0.1:8090"], scenario)
+  scenarios.run(
+    main,
+    settings: ["--listen", "127.0.0.1:8090", "--rounds", "4", "--seed", "3"],
+    scenario,
+  )
 }
 
 // Sends text on the named connection, which stays open, and returns what arrives within a second.
@@ -17,10 +22,18 @@ fn receive(connection: Str) -> Text { send(connection, "") }
 
 fn join(name: Str) -> Text { send(name, "{name}\n") }
 
+// Begins a night for these players, and reads all that they've been sent.
+fn begin_night(names: [Str]) {
+  for name in names { _ = join(name) }
+  _ = send(names[0], "start\n")
+  for name in names[1..] { _ = receive(name) }
+}
+
 test "those who wait see who arrives and who leaves" with scenarios {
   with_server(() => {
     expect receive("ann") == greeting
-    expect send("ann", " ann\r\n").starts_with("ann arrives. At the entrance: ann.\n")
+    expect send("ann", " ann\r\n")
+      == "{help()}ann arrives. At the entrance: ann.\nWaiting for a rival.\n"
     wait(5m)
     _ = join("bo")
     expect receive("ann").starts_with("bo arrives. At the entrance: ann, bo.\n")
@@ -33,7 +46,7 @@ test "a name that's taken is asked for again" with scenarios {
   with_server(() => {
     _ = join("ann")
     expect join("ANN") == "{greeting}That name is taken. What is your name?\n"
-    expect send("ANN", "bo\n").starts_with("bo arrives.")
+    expect send("ANN", "bo\n").starts_with("{help()}bo arrives.")
   })
 }
 
@@ -62,5 +75,87 @@ test "a shutdown tells the players, and doesn't wait for them" with scenarios {
     elapsed_ms = checkpoint().at - since.at
     expect elapsed_ms < 1000
     expect receive("ann") == "The server is shutting down.\n"
+  })
+}
+
+test "a night needs two players, and mistakes don't end a connection" with scenarios {
+  with_server(() => {
+    _ = join("ann")
+    expect send("ann", "start\n") == "You need at least one rival.\n"
+    expect send("ann", "loud\nchart\n") == "The night hasn't begun yet.\n".repeat(2)
+    expect send("ann", "\nsing\n") == "That isn't a command. Type `help` for the list.\n"
+    expect send("ann", "help\n") == help()
+    _ = join("bo")
+    expect send("bo", "start\nstart\n")
+      .ends_with("Waiting for ann.\nThe night has already begun.\n")
+    expect send("bo", "chart\n") == "  @\n"
+  })
+}
+
+test "a night is played until dawn, and then the connections close" with scenarios {
+  with_server(() => {
+    begin_night(["ann", "bo"])
+    expect send("ann", "loud\n")
+      .starts_with("Steps to the wall: north 1, east 2, south 2, west 9.\n")
+    expect receive("bo").starts_with("You hear ann's loud click, right beside you.\n")
+    for line in ["fly e s e4", "fly e5", "nest"] {
+      _ = send("bo", "{line}\n")
+      _ = send("ann", "rest\n")
+    }
+
+    reply = write_bytes("bo", "rest\nrest\n", 1s)
+    expect reply.bytes().ends_with("bo (B): 2\nann (A): 0\nbo wins!\n") and reply.is_closed()
+    expect write_bytes("ann", "", 1s).bytes().ends_with("bo wins!\n")
+  })
+}
+
+test "the fifth of seven who join at once begins a night, and the rest wait" with scenarios {
+  with_server(() => {
+    replies = simulate(only: [], () => tasks.map_index(7, i => join("bird{i}")))
+    texts = List.filled_by(7, i => replies[i] + receive("bird{i}"))
+    expect texts.count(text => text.contains("Dusk.")) == 5
+    expect texts.count(text => text.contains("Your turn")) == 1
+  })
+}
+
+test "players who all start and move at once get one night, and move in turn" with scenarios {
+  with_server(() => {
+    names = ["ann", "bo", "cy"]
+    for name in names { _ = join(name) }
+    replies = simulate(only: [], () => tasks.map(names, name => send(name, "start\nrest\n")))
+    texts = List.filled_by(3, i => replies[i] + receive(names[i]))
+    expect texts.all(text => text.count("Dusk.") == 1)
+    rested = texts.map(text => text.contains("You rest."))
+    expect rested is [true, false, false] | [true, true, _]
+  })
+}
+
+test "two nights don't hear each other, even if their players' names are the same" with scenarios {
+  with_server(() => {
+    begin_night(["ann", "bo"])
+    _ = send("other ann", "ann\n")
+    _ = send("other bo", "bo\nstart\n")
+    _ = send("other ann", "loud\n")
+    expect receive("other bo").contains("You hear ann's loud click")
+    expect receive("ann") == "" and receive("bo") == ""
+  })
+}
+
+test "the turn passes on when its player quits or is cut off" with scenarios {
+  with_server(() => {
+    begin_night(["ann", "bo", "cy"])
+    reply = write_bytes("ann", "quit\nloud\n", 1s)
+    expect reply.bytes() == "Goodbye.\n" and reply.is_closed()
+    expect receive("cy") == "ann has left the cave.\nRound 1 of 4. Waiting for bo.\n"
+    close("bo")
+    expect receive("cy") == "bo has left the cave.\nRound 1 of 4. Your turn, with a score of 0.\n"
+  })
+}
+
+test "a line that's too long closes the connection" with scenarios {
+  with_server(() => {
+    _ = join("ann")
+    reply = write_bytes("ann", "fly {"e".repeat(300)}\n", 1s)
+    expect reply.bytes() == "That line is too long. Goodbye.\n" and reply.is_closed()
   })
 }

@@ -1,67 +1,164 @@
-// The state that all connections share: who is waiting for a night, and what each player has yet to
-// be sent. A change runs on a draft, so one that fails or panics leaves the state as it was.
+// The state that all connections share: the flock that's gathering, the nights under way, and what
+// each player has yet to be sent. A change runs on a draft, so one that panics changes nothing.
 import shared_state { SharedState, Table, Tx, Visitor }
 import tasks
+import ./cave
+import ./game { Move }
+import ./narration
+import ./night { Night }
 import ./player { Name, Player, PlayerId }
+import ./turns { Rounds, max_birds, min_birds }
 
 const max_outbox_size = 64 << 10  // A player who falls further behind than this is disconnected.
 const output_added = tasks.Notify.new()
 
 pub shared port Shared = SharedState<Roost>
 
+// With a seed, every night has the same cave.
+pub data Settings { rounds: Rounds, seed: Int? }
+
 // What a player has yet to be sent. If `is_last` is set, the connection ends after that.
 pub data Outbox { text: Text = "", is_last: Bool = false }
 
+pub type NightId = distinct Int
+type Place = waiting | playing(NightId) | finished
+type Client { place: Place = :waiting, outbox: Outbox = Outbox {} }
+
 pub type Roost {
-  next_id: Int = 0,
-  outboxes: Table<PlayerId, Outbox> = Table(),
+  settings: Settings,
+  next_player: Int = 0,
+  next_night: Int = 0,
+  clients: Table<PlayerId, Client> = Table(),
+  nights: Table<NightId, Night> = Table(),
   waiting: List<Player> = [],
 }
 
-fn Roost.visit_tables(edit self, edit visitor: Visitor) { @outboxes.visit(edit visitor) }
+fn Roost.visit_tables(edit self, edit visitor: Visitor) {
+  @clients.visit(edit visitor)
+  @nights.visit(edit visitor)
+}
 
-pub fn new() -> SharedState<Roost> { shared_state.new(Roost {}, Roost.visit_tables) }
+pub fn new(settings: Settings) -> SharedState<Roost> {
+  shared_state.new(Roost { settings }, Roost.visit_tables)
+}
 
 // Adds a player to the flock that's gathering. Returns none if someone in it has that name.
 pub fn Roost.join(edit self, edit tx: Tx, name: Name) -> PlayerId? {
   if @waiting.any(other => other.name.equals_no_case_ascii(name)) { return none }
-  id = PlayerId(@next_id)
-  @next_id += 1
-  @outboxes.put(id, Outbox {})
+  id = PlayerId(@next_player)
+  @next_player += 1
+  @clients.put(id, Client {})
   @waiting.push(Player { id, name })
+  @tell(edit tx, id, narration.help())
   @tell_waiting(edit tx, "{name} arrives.")
+  if @waiting.size == max_birds { @begin_night(edit tx) }
   id
 }
 
 pub fn Roost.leave(edit self, edit tx: Tx, id: PlayerId) {
-  @outboxes.remove(id)
-  if @waiting.find_where(other => other.id == id) is some(position) {
-    leaver = @waiting.remove(position)
-    @tell_waiting(edit tx, "{leaver.name} leaves.")
+  match @clients.at(id).place {
+    :waiting => {
+      position = @waiting.find_where(other => other.id == id) else panic("the player isn't waiting")
+      leaver = @waiting.remove(position)
+      @tell_waiting(edit tx, "{leaver.name} leaves.")
+    }
+    :playing(night_id) => @change_night(edit tx, night_id, night => night.leave(id))
+    :finished => {}
   }
+
+  @clients.remove(id)
+}
+
+pub fn Roost.start(edit self, edit tx: Tx, id: PlayerId) {
+  if @clients.at(id).place is not :waiting {
+    @tell(edit tx, id, "The night has already begun.\n")
+  } else if @waiting.size < min_birds {
+    @tell(edit tx, id, "You need at least one rival.\n")
+  } else {
+    @begin_night(edit tx)
+  }
+}
+
+pub fn Roost.play(edit self, edit tx: Tx, id: PlayerId, move: Move) {
+  @change_night_of(edit tx, id, night => night.play(id, move))
+}
+
+pub fn Roost.show_chart(edit self, edit tx: Tx, id: PlayerId) {
+  @change_night_of(edit tx, id, night => night.show_chart(id))
+}
+
+fn Roost.begin_night(edit self, edit tx: Tx) {
+  night_id = NightId(@next_night)
+  @next_night += 1
+  players = replace(edit @waiting, [])
+  for each in players { @clients.at_to_edit(each.id).place = :playing(night_id) }
+  seed = @settings.seed else Random.below(Int.max_value())
+  @nights.put(night_id, Night(cave.generate(seed), players, @settings.rounds))
+  @send_news(edit tx, night_id)
+}
+
+fn Roost.change_night_of(edit self, edit tx: Tx, id: PlayerId, change: fn(edit Night)) {
+  match @clients.at(id).place {
+    :waiting => @tell(edit tx, id, "The night hasn't begun yet.\n")
+    :playing(night_id) => @change_night(edit tx, night_id, change)
+    :finished => {}  // The line crossed with the player's last message.
+  }
+}
+
+fn Roost.change_night(edit self, edit tx: Tx, night_id: NightId, change: fn(edit Night)) {
+  change(edit @nights.at_to_edit(night_id))
+  @send_news(edit tx, night_id)
+}
+
+// Delivers a night's messages, and forgets the night if it's over.
+fn Roost.send_news(edit self, edit tx: Tx, night_id: NightId) {
+  for message in @nights.at_to_edit(night_id).take_messages() {
+    if message.is_last {
+      @tell_last(edit tx, message.to, message.text)
+      @clients.at_to_edit(message.to).place = :finished
+    } else {
+      @tell(edit tx, message.to, message.text)
+    }
+  }
+
+  if @nights.at(night_id).is_over() { @nights.remove(night_id) }
 }
 
 fn Roost.tell_waiting(edit self, edit tx: Tx, news: Str) {
   names = @waiting.map(other => other.name).join(", ")
+  advice = if @waiting.size < min_birds {
+    "Waiting for a rival.\n"
+  } else if @waiting.size < max_birds {
+    "Type `start` to begin, or wait for more birds.\n"
+  } else {
+    ""
+  }
+
   for other in copy @waiting {
-    @tell(edit tx, other.id, "{news} At the entrance: {names}.\n")
+    @tell(edit tx, other.id, "{news} At the entrance: {names}.\n{advice}")
   }
 }
 
-fn Roost.tell(edit self, edit tx: Tx, id: PlayerId, text: Str) {
-  edit outbox = @outboxes.at_to_edit(id)
+pub fn Roost.tell(edit self, edit tx: Tx, id: PlayerId, text: Str) {
+  edit outbox = @clients.at_to_edit(id).outbox
   if outbox.is_last { return }
   outbox.is_last = outbox.text.size + text.size > max_outbox_size
   outbox.text.add(if outbox.is_last { "You fell too far behind.\n" } else { text })
   tx.wake_all(output_signal(id))
 }
 
+// The connection ends once this has been sent.
+pub fn Roost.tell_last(edit self, edit tx: Tx, id: PlayerId, text: Str) {
+  @tell(edit tx, id, text)
+  @clients.at_to_edit(id).outbox.is_last = true
+}
+
 // This is woken whenever the player's outbox changes.
 pub fn output_signal(id: PlayerId) -> tasks.Notify { output_added.derive(Int(id)) }
 
-pub fn Roost.has_output(self, id: PlayerId) -> Bool { @outboxes.at(id) != Outbox {} }
+pub fn Roost.has_output(self, id: PlayerId) -> Bool { @clients.at(id).outbox != Outbox {} }
 
 pub fn Roost.take_outbox(edit self, id: PlayerId) -> Outbox {
-  edit outbox = @outboxes.at_to_edit(id)
+  edit outbox = @clients.at_to_edit(id).outbox
   Outbox { text: replace(edit outbox.text, ""), is_last: outbox.is_last }
 }

@@ -3,6 +3,8 @@ import net
 import shared_state
 import tasks
 import server/listener
+import ./command
+import ./narration
 import ./player { Name, PlayerId, max_name_size }
 import ./roost { Shared }
 
@@ -37,8 +39,22 @@ pub fn handle_connection(edit connection: listener.Connection) {
       () => shared_state.read(Shared, state => state.has_output(guest.id)),
     ) else continue
 
-    if line.trim() == "quit" { return connection.send("Goodbye.\n") }
+    if not line.trim().is_empty() { obey(guest.id, line.utf8_lossy()) }
   }
+}
+
+// Every reply goes through the outbox, so that it stays in order with the news of other players.
+fn obey(id: PlayerId, line: Str) {
+  shared_state.change(Shared, (state, tx) => {
+    parsed = command.parse(line) catch mistake { return state.tell(edit tx, id, "{mistake}\n") }
+    match parsed {
+      :move(move) => state.play(edit tx, id, move)
+      :start => state.start(edit tx, id)
+      :chart => state.show_chart(edit tx, id)
+      :help => state.tell(edit tx, id, narration.help())
+      :quit => state.tell_last(edit tx, id, "Goodbye.\n")
+    }
+  })
 }
 
 // Asks until it gets a free name. A line that isn't a name ends the connection, since the client
