@@ -1,9 +1,13 @@
 // These tests run the real main on a simulated network and clock.
 import tasks
-import server/scenarios { checkpoint, close, send_sigterm, wait, write_bytes }
+import server/scenarios { checkpoint, close, send_sigterm, wait, write_bytes, write_bytes_until }
 import ./narration { help }
 
 const greeting = "Clicks in the Cave. What is your name?\n"
+
+fn welcome() -> Text {
+  "{help()}A night has 4 rounds, and you have 60s for each turn.\n"
+}
 
 fn with_server(scenario: fn()) {
   scenarios.run(
@@ -33,7 +37,7 @@ test "those who wait see who arrives and who leaves" with scenarios {
   with_server(() => {
     expect receive("ann") == greeting
     expect send("ann", " ann\r\n")
-      == "{help()}ann arrives. At the entrance: ann.\nWaiting for a rival.\n"
+      == "{welcome()}ann arrives. At the entrance: ann.\nWaiting for a rival.\n"
     wait(5m)
     _ = join("bo")
     expect receive("ann").starts_with("bo arrives. At the entrance: ann, bo.\n")
@@ -46,7 +50,7 @@ test "a name that's taken is asked for again" with scenarios {
   with_server(() => {
     _ = join("ann")
     expect join("ANN") == "{greeting}That name is taken. What is your name?\n"
-    expect send("ANN", "bo\n").starts_with("{help()}bo arrives.")
+    expect send("ANN", "bo\n").starts_with("{welcome()}bo arrives.")
   })
 }
 
@@ -157,5 +161,37 @@ test "a line that's too long closes the connection" with scenarios {
     _ = join("ann")
     reply = write_bytes("ann", "fly {"e".repeat(300)}\n", 1s)
     expect reply.bytes() == "That line is too long. Goodbye.\n" and reply.is_closed()
+  })
+}
+
+test "a silent player's turn passes after a minute, and the third miss ends the connection"
+    with scenarios {
+  with_server(() => {
+    begin_night(["ann", "bo"])
+    wait(55s)
+    expect receive("bo") == ""
+    wait(6s)
+    expect receive("bo") == "Round 1 of 4. Your turn, with a score of 0.\n"
+    expect receive("ann") == "You ran out of time, so you rest.\nRound 1 of 4. Waiting for bo.\n"
+    for _ in 0..2 {
+      expect send("bo", "rest\n").starts_with("You rest.")
+      wait(62s)
+      expect receive("bo").contains("Your turn")
+    }
+
+    reply = write_bytes("ann", "", 1s)
+    expect reply.bytes().ends_with("You've missed 3 turns in a row. Goodbye.\n")
+      and reply.is_closed()
+    expect send("bo", "rest\nrest\n").contains("Dawn.")
+  })
+}
+
+test "a player who floods the server and reads nothing doesn't hold up a rival" with scenarios {
+  with_server(() => {
+    begin_night(["ann", "bo"])
+    _ = write_bytes_until("bo", "help\n".repeat(500), 1s, _ => true)
+    expect send("ann", "soft\n").starts_with("Steps to the wall")
+    wait(62s)
+    expect receive("ann").contains("Round 2 of 4. Your turn")
   })
 }

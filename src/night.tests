@@ -4,8 +4,15 @@ import ./grid { Direction }
 const ann = PlayerId(10)
 const bo = PlayerId(20)
 
+fn now() -> MonotonicTime { Clock.monotonic() }
+
 fn new_night(rows: [Str], rounds: Rounds) -> Night {
-  Night(draw_cave(rows), [Player { id: ann, name: "ann" }, Player { id: bo, name: "bo" }], rounds)
+  Night(
+    draw_cave(rows),
+    [Player { id: ann, name: "ann" }, Player { id: bo, name: "bo" }],
+    rounds,
+    now(),
+  )
 }
 
 // What ann and bo have been told since the last call.
@@ -26,18 +33,18 @@ test "a short night, as each player reads it" {
     "Round 1 of 3. Your turn, with a score of 0.",
   ]
 
-  night.play(ann, :fly([:east, :east, :east]))
+  night.play(ann, :fly([:east, :east, :east]), now())
   expect night.told()
     == (
       ["You fly 2 steps, and bump into rock.", "  ^ . @ ##", "Round 1 of 3. Waiting for bo."],
       ["Round 1 of 3. Your turn, with a score of 0."],
     )
 
-  night.play(ann, :nest)
-  night.play(bo, :nest)
+  night.play(ann, :nest, now())
+  night.play(bo, :nest, now())
   expect night.told() == (["It isn't your turn."], ["There's no ledge here. It's still your turn."])
 
-  night.play(bo, :click(:loud))
+  night.play(bo, :click(:loud), now())
   expect night.told()
     == (
       [
@@ -54,11 +61,11 @@ test "a short night, as each player reads it" {
       ],
     )
 
-  night.play(ann, :nest)
-  night.play(bo, :rest)
-  night.play(ann, :rest)
+  night.play(ann, :nest, now())
+  night.play(bo, :rest, now())
+  night.play(ann, :rest, now())
   _ = night.told()
-  night.play(bo, :rest)
+  night.play(bo, :rest, now())
   expect night.is_over()
   expect night.told().0 == [
     "Dawn. Light fills the cave.",
@@ -73,10 +80,10 @@ test "a short night, as each player reads it" {
 
 test "a listener is shown its chart when a scrap adds to it" {
   var night = new_night(["E.....", "#####.", "####3."], 9)
-  night.play(ann, :fly([:east, :east, :east, :east, :east, :south]))
-  night.play(bo, :rest)
+  night.play(ann, :fly([:east, :east, :east, :east, :east, :south]), now())
+  night.play(bo, :rest, now())
   _ = night.told()
-  night.play(ann, :click(:soft))
+  night.play(ann, :click(:soft), now())
   expect night.told().1 == [
     "You hear ann's soft click, from the east.",
     "  @ . . . .",
@@ -92,9 +99,9 @@ fn told_to_distant_rival(moves: [Move]) -> List<Text> {
   far: Move = :fly(List.filled(6, Direction.east))
   for move in List.filled(4, far) + moves {
     // Flying west could bring her back within range.
-    night.play(ann, if move is :fly(route) and route.has(:west) { :rest } else { move })
-    night.play(ann, :rest)  // This is refused, unless her move was.
-    night.play(bo, :click(:loud))
+    night.play(ann, if move is :fly(route) and route.has(:west) { :rest } else { move }, now())
+    night.play(ann, :rest, now())  // This is refused, unless her move was.
+    night.play(bo, :click(:loud), now())
   }
 
   night.told().1
@@ -108,11 +115,42 @@ test "a rival who is out of range reads the same, whatever I do" (moves: List<Mo
 test "the night goes on without a player who leaves, and tells that player nothing more" {
   var night = new_night(["E.7"], 2)
   _ = night.told()
-  night.leave(ann)
+  night.leave(ann, now())
   expect night.told()
     == ([], ["ann has left the cave.", "Round 1 of 2. Your turn, with a score of 0."])
-  night.play(bo, :click(:loud))
-  night.play(bo, :rest)
+  night.play(bo, :click(:loud), now())
+  night.play(bo, :rest, now())
   (to_ann, to_bo) = night.told()
   expect to_ann == [] and to_bo.last() == "Nobody nested, so nobody wins."
+}
+
+test "only a new turn gets more time" {
+  var night = Night(
+    draw_cave(["E"]),
+    List.filled_by(3, i => Player { id: PlayerId(i), name: "b{i}" }),
+    9,
+    now(),
+  )
+  night.play(PlayerId(0), :nest, now() + 20s)
+  night.play(PlayerId(1), :rest, now() + 20s)
+  night.leave(PlayerId(2), now() + 20s)
+  expect not night.is_late(30s, now() + 29s) and night.is_late(30s, now() + 30s)
+  night.play(PlayerId(0), :rest, now() + 25s)
+  expect not night.is_late(30s, now() + 54s) and night.is_late(30s, now() + 55s)
+}
+
+test "only turns that are missed in a row count against a player" {
+  var night = new_night(["E"], 9)
+  for is_missed in [true, true, false, true, true] {
+    if is_missed { night.time_out(now()) } else { night.play(ann, :rest, now()) }
+    night.play(bo, :rest, now())
+  }
+
+  expect night.take_messages().all(message => not message.is_last)
+  night.time_out(now())
+  expect night.told()
+    == (
+      ["You've missed 3 turns in a row. Goodbye."],
+      ["ann has left the cave.", "Round 6 of 9. Your turn, with a score of 0."],
+    )
 }

@@ -10,12 +10,13 @@ import ./player { Name, Player, PlayerId }
 import ./turns { Rounds, max_birds, min_birds }
 
 const max_outbox_size = 64 << 10  // A player who falls further behind than this is disconnected.
+const tick = 1s                   // A turn may run over its time by this much.
 const output_added = tasks.Notify.new()
 
 pub shared port Shared = SharedState<Roost>
 
 // With a seed, every night has the same cave.
-pub data Settings { rounds: Rounds, seed: Int? }
+pub data Settings { rounds: Rounds, turn_time: Duration, seed: Int? }
 
 // What a player has yet to be sent. If `is_last` is set, the connection ends after that.
 pub data Outbox { text: Text = "", is_last: Bool = false }
@@ -50,6 +51,11 @@ pub fn Roost.join(edit self, edit tx: Tx, name: Name) -> PlayerId? {
   @clients.put(id, Client {})
   @waiting.push(Player { id, name })
   @tell(edit tx, id, narration.help())
+  @tell(
+    edit tx,
+    id,
+    "A night has {@settings.rounds.with_noun("round", "rounds")}, and you have {@settings.turn_time} for each turn.\n",
+  )
   @tell_waiting(edit tx, "{name} arrives.")
   if @waiting.size == max_birds { @begin_night(edit tx) }
   id
@@ -62,7 +68,8 @@ pub fn Roost.leave(edit self, edit tx: Tx, id: PlayerId) {
       leaver = @waiting.remove(position)
       @tell_waiting(edit tx, "{leaver.name} leaves.")
     }
-    :playing(night_id) => @change_night(edit tx, night_id, night => night.leave(id))
+    :playing(night_id) =>
+      @change_night(edit tx, night_id, night => night.leave(id, Clock.monotonic()))
     :finished => {}
   }
 
@@ -80,11 +87,36 @@ pub fn Roost.start(edit self, edit tx: Tx, id: PlayerId) {
 }
 
 pub fn Roost.play(edit self, edit tx: Tx, id: PlayerId, move: Move) {
-  @change_night_of(edit tx, id, night => night.play(id, move))
+  @change_night_of(edit tx, id, night => night.play(id, move, Clock.monotonic()))
 }
 
 pub fn Roost.show_chart(edit self, edit tx: Tx, id: PlayerId) {
   @change_night_of(edit tx, id, night => night.show_chart(id))
+}
+
+// Runs until the server stops, and ends the turns that have taken too long.
+pub fn keep_time() {
+  while tasks.sleep(tick) is :woke {
+    for night_id in shared_state.read(Shared, state => state.late_nights(Clock.monotonic())) {
+      tasks.isolated(
+        () => shared_state.change(Shared, (state, tx) => state.time_out(edit tx, night_id))
+      ) catch why {
+        Log.line("couldn't end a late turn: {why}")
+      }
+    }
+  }
+}
+
+fn Roost.late_nights(self, now: MonotonicTime) -> List<NightId> {
+  @nights.keys_where((_, night) => night.is_late(@settings.turn_time, now))
+}
+
+// This looks at the time again, since the player may have moved after the night was found late.
+fn Roost.time_out(edit self, edit tx: Tx, night_id: NightId) {
+  now = Clock.monotonic()
+  if @nights.get(night_id) is some(night) and night.is_late(@settings.turn_time, now) {
+    @change_night(edit tx, night_id, late => late.time_out(now))
+  }
 }
 
 fn Roost.begin_night(edit self, edit tx: Tx) {
@@ -93,7 +125,7 @@ fn Roost.begin_night(edit self, edit tx: Tx) {
   players = replace(edit @waiting, [])
   for each in players { @clients.at_to_edit(each.id).place = :playing(night_id) }
   seed = @settings.seed else Random.below(Int.max_value())
-  @nights.put(night_id, Night(cave.generate(seed), players, @settings.rounds))
+  @nights.put(night_id, Night(cave.generate(seed), players, @settings.rounds, Clock.monotonic()))
   @send_news(edit tx, night_id)
 }
 
