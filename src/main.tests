@@ -1,6 +1,6 @@
 // These tests run the real main on a simulated network and clock.
 import tasks
-import server/scenarios { checkpoint, close, send_sigterm, wait, write_bytes, write_bytes_until }
+import server/scenarios { checkpoint, close, send_sigterm, wait, write_bytes }
 import ./narration { help }
 
 const greeting = "Clicks in the Cave. What is your name?\n"
@@ -189,7 +189,9 @@ test "a silent player's turn passes after a minute, and the third miss ends the 
 test "a player who floods the server and reads nothing doesn't hold up a rival" with scenarios {
   with_server(() => {
     begin_night(["ann", "bo"])
-    _ = write_bytes_until("bo", "help\n".repeat(500), 1s, _ => true)
+
+    // The replies are far more than the 64 KB that a connection holds, so the server's sends wait.
+    expect write_bytes("bo", "help\n".repeat(500), 0s).bytes().size < 64 << 10
     expect send("ann", "soft\n").starts_with("Steps to the wall")
     wait(62s)
     expect receive("ann").contains("Round 2 of 4. Your turn")
