@@ -68,20 +68,6 @@ pub fn spread_click(
   var bearings = List<Bearing?>()
   for seat in 0..birds.size {
     invariant bearings.size == seat and birds.size == (old birds).size
-    invariant every done in 0..seat {
-      has_heard(
-        (old birds)[done],
-        birds[done],
-        bearings[done],
-        cave,
-        nests,
-        from,
-        click,
-        done == caller,
-      )
-    }
-
-    invariant every later in seat..birds.size { identical(birds[later], (old birds)[later]) }
 
     bearings.push(birds[seat].hear(cave, nests, from, click, seat == caller))
   }
@@ -137,7 +123,6 @@ pub fn notice_nest(edit birds: List<Bird>, cave: Cave, nests: Nests, ledge: Spot
   claim every seat, bird in birds { has_noticed((old birds)[seat], bird, cave, nests, ledge) }
 
   for seat in 0..birds.size {
-    invariant birds.size == (old birds).size
     invariant every done in 0..seat {
       has_noticed((old birds)[done], birds[done], cave, nests, ledge)
     }

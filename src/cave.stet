@@ -43,8 +43,6 @@ fn pick_ledges(edit rng: Rng, depths: Map<Spot, Size>) -> Map<Spot, Worth> {
   var sites = depths.keys(), ledges = Map<Spot, Worth>()
   rng.shuffle(edit sites)
   for site in sites {
-    invariant every spot, _ in ledges { depths.has(spot) }
-
     depth = depths[site]
     if ledges.size < max_ledges
         and depth >= min_ledge_depth

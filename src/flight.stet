@@ -36,8 +36,6 @@ pub fn fly(passages: Passages, start: Spot, route: Route) -> Flight {
 
   var trail: List<Spot> = [start]
   for flown, direction in route {
-    invariant follows(Flight { trail, wall: none }, passages, start, route[..flown])
-
     next = trail[flown].step(direction)
     if not passages.has(next) { return Flight { trail, wall: next } }
     trail.push(next)

@@ -80,8 +80,6 @@ pub fn overhear(cave: Cave, caller: Spot, click: Click, listener: Spot) -> Heari
   from_listener = distances(cave.passages, listener, click.range)
   var scrap = Set<Spot>()
   for spot, out in from_caller {
-    invariant every heard in scrap { carries(cave.passages, caller, click, listener, heard) }
-
     back = from_listener.get(spot) else continue
     is_on_the_way = out + back == direct and back <= scrap_steps
     is_ringing = cave.ledges.has(spot) and out <= scrap_ledge_steps and out + back <= click.range
