@@ -6,7 +6,7 @@ import ./flight { Flight, Route, follows }
 import ./grid { Direction, Spot }
 import ./paths { is_within }
 import ./sound { Bearing, Click, wall_distance }
-import ./turns { FlockSize, Rounds, Turns }
+import ./turns { FlockSize, Rounds, Turns, one_bird_left, one_turn_passed }
 
 pub type Move = fly(Route) | click(Click) | nest | rest
 pub type Refusal = not_your_turn | no_ledge | ledge_taken
@@ -34,6 +34,12 @@ pub fn Game.new(take cave: Cave, flock_size: FlockSize, rounds: Rounds) -> Game 
   // Every bird starts at the entrance, and knows of no other spot.
   claim every bird in result.birds {
     bird.spot == result.cave.entrance and every spot, _ in bird.chart { spot == bird.spot }
+  }
+
+  // Nobody has had a turn yet.
+  claim result.turns.last_round == rounds and result.birds.size == flock_size
+  claim every seat, is_present in result.turns.is_present {
+    is_present and result.turns.had(seat) == 0
   }
 
   var bird = Bird { spot: cave.entrance, chart: Chart() }
@@ -75,6 +81,7 @@ pub fn Game.play(edit self, mover: Seat, move: Move) -> Outcome {
         or (@cave.ledges.has((old @birds)[mover].spot)
           and not (old @nests).has((old @birds)[mover].spot))))
   claim if fails { identical(self, old self) } else { @turns.left() < (old @turns).left() }
+  claim if succeeds { one_turn_passed(old @turns, @turns) }
   claim identical(@cave, old @cave) and @turns.is_present == old @turns.is_present
 
   // A chart changes only where its owner heard or touched something.
@@ -147,6 +154,7 @@ pub fn Game.play(edit self, mover: Seat, move: Move) -> Outcome {
 pub fn Game.leave(edit self, seat: Seat) {
   require seat < @birds.size
   claim identical(self, Game { ..old self, turns: @turns })
+  claim one_bird_left(old @turns, @turns, seat) and @turns.left() <= (old @turns).left()
 
   @turns.leave(seat)
 }

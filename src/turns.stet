@@ -18,7 +18,8 @@ pub type Turns {
   claim if @current is some(seat) { seat < @is_present.size and @is_present[seat] }
 
 pub fn Turns.new(flock_size: FlockSize, last_round: Rounds) -> Turns {
-  claim result.is_present.size == flock_size
+  claim result.is_present.size == flock_size and result.last_round == last_round
+  claim every seat in 0..flock_size { result.is_present[seat] and result.had(seat) == 0 }
 
   Turns { is_present: List.filled(flock_size, true), last_round }
 }
@@ -29,9 +30,36 @@ pub spec fn Turns.left(self) -> Int {
   (@last_round - @round + 1) * @is_present.size - seat
 }
 
+// How many turns a bird that's still present has had: one in each round that's over, and one in
+// this round if its seat has been passed. At dawn, that's one for every round of the night.
+pub spec fn Turns.had(self, seat: Int) -> Int {
+  mover = @current else return @last_round
+  if seat < mover { @round } else { @round - 1 }
+}
+
+// Whether one turn was taken, by the bird whose turn it was, and no other bird lost or gained one.
+// So the turn can't skip a bird, come back early or jump to dawn.
+pub spec fn one_turn_passed(before: Turns, after: Turns) -> Bool {
+  after.is_present == before.is_present
+    and after.last_round == before.last_round
+    and every seat, is_present in after.is_present {
+      not is_present or after.had(seat) == before.had(seat) + Int(before.current == seat)
+    }
+}
+
+// Whether only this bird left, and none of those that stay lost or gained a turn.
+pub spec fn one_bird_left(before: Turns, after: Turns, leaver: Int) -> Bool {
+  0 <= leaver < before.is_present.size
+    and after.is_present == before.is_present.with_item_at(leaver, false)
+    and after.last_round == before.last_round
+    and every seat, is_present in after.is_present {
+      not is_present or after.had(seat) == before.had(seat)
+    }
+}
+
 pub fn Turns.advance(edit self) {
   claim old @current is none or 0 <= @left() < (old self).left()
-  claim @is_present == old @is_present
+  claim one_turn_passed(old self, self)
 
   seat = @current else return
   (@round, @current) = turn_after(@is_present, @round, @last_round, seat)
@@ -39,7 +67,7 @@ pub fn Turns.advance(edit self) {
 
 pub fn Turns.leave(edit self, seat: Seat) {
   require seat < @is_present.size
-  claim @is_present == (old @is_present).with_item_at(seat, false)
+  claim one_bird_left(old self, self, seat)
   claim @left() <= (old self).left()
 
   @is_present[seat] = false

@@ -21,3 +21,30 @@ test "a player who leaves is skipped, and the others lose no turn" {
   turns.leave(2)
   expect until_dawn(turns) == []
 }
+
+type Leaver = Int where 0 <= it < max_birds
+type Step = advance | leave(Leaver)
+
+test "whoever leaves, and whenever, each bird that stays moves once in every round" (
+  flock_size: FlockSize,
+  steps: List<Step>,
+) {
+  var turns = Turns(flock_size, 3), order = List<(Int, Int)>()
+  for step in steps {
+    match step {
+      :advance => if turns.current is some(seat) {
+        order.push((turns.round, seat))
+        turns.advance()
+      }
+      :leave(seat) => if seat < flock_size { turns.leave(seat) }
+    }
+  }
+
+  order.append(until_dawn(turns))
+  expect order.is_sorted()
+  for seat, has_stayed in turns.is_present {
+    if has_stayed {
+      expect order.filter(turn => turn.1 == seat).map(turn => turn.0) == [1, 2, 3]
+    }
+  }
+}
