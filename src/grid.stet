@@ -16,8 +16,18 @@ pub spec fn are_neighbors(a: Spot, b: Spot) -> Bool {
     or (a.y == b.y and (a.x == b.x + 1 or b.x == a.x + 1))
 }
 
+// Whether `to` is that many steps from `from`, in a straight line.
+pub spec fn is_ahead(from: Spot, direction: Direction, steps: Int, to: Spot) -> Bool {
+  match direction {
+    :north => to.x == from.x and to.y == from.y - steps
+    :east => to.x == from.x + steps and to.y == from.y
+    :south => to.x == from.x and to.y == from.y + steps
+    :west => to.x == from.x - steps and to.y == from.y
+  }
+}
+
 pub fn Spot.step(self, direction: Direction) -> Spot {
-  claim are_neighbors(self, result)
+  claim are_neighbors(self, result) and is_ahead(self, direction, 1, result)
 
   Spot { x: @x + direction.dx, y: @y + direction.dy }
 }

@@ -14,6 +14,11 @@ pub spec fn is_within(passages: Passages, from: Spot, to: Spot, steps: Int) -> B
   }
 }
 
+// Whether the shortest open path from `from` to `to` has exactly this many steps.
+pub spec fn is_distance(passages: Passages, from: Spot, to: Spot, steps: Int) -> Bool {
+  is_within(passages, from, to, steps) and not is_within(passages, from, to, steps - 1)
+}
+
 // A path that's short enough for one limit is short enough for a higher one.
 pub proof fn within_more(passages: Passages, from: Spot, to: Spot, steps: Int, more: Int) {
   decreases steps
@@ -32,6 +37,17 @@ pub proof fn within_more(passages: Passages, from: Spot, to: Spot, steps: Int, m
   }
 }
 
+// The length of a shortest path says which limits it's within.
+pub proof fn within_by_distance(passages: Passages, from: Spot, to: Spot, steps: Int) {
+  require is_distance(passages, from, to, steps)
+  claim every limit: Int { is_within(passages, from, to, limit) == (steps <= limit) }
+
+  prove every limit: Int { is_within(passages, from, to, limit) == (steps <= limit) } by {
+    within_more(passages, from, to, steps, limit)
+    within_more(passages, from, to, limit, steps - 1)
+  }
+}
+
 // The length of the shortest path to each spot that's within `range` steps of `from`.
 pub fn distances(passages: Passages, from: Spot, range: Size) -> Map<Spot, Size> {
   require passages.has(from)
@@ -40,6 +56,12 @@ pub fn distances(passages: Passages, from: Spot, range: Size) -> Map<Spot, Size>
     steps <= range
       and is_within(passages, from, spot, steps)
       and not is_within(passages, from, spot, steps - 1)
+  }
+
+  claim every spot: Spot {
+    every limit in 0..=range {
+      is_within(passages, from, spot, limit) == (result.get(spot) is some(steps) and steps <= limit)
+    }
   }
 
   var reached = Map<Spot, Size>(), wave = Set<Spot>()
@@ -69,6 +91,16 @@ pub fn distances(passages: Passages, from: Spot, range: Size) -> Map<Spot, Size>
     }
 
     record(edit reached, wave, done + 1)
+  }
+
+  prove every spot: Spot {
+    every limit in 0..=range {
+      is_within(passages, from, spot, limit)
+        == (reached.get(spot) is some(steps) and steps <= limit)
+    }
+  } by {
+    within_more(passages, from, spot, limit, range)
+    if reached.get(spot) is some(steps) { within_by_distance(passages, from, spot, steps) }
   }
 
   reached
