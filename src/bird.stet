@@ -1,20 +1,15 @@
 // A bird, and how what it hears and touches gets onto its chart.
 import ./cave { Cave }
-import ./chart { Chart, Clarity, Nests, Seat, is_truthful, note }
+import ./chart { Chart, Clarity, Nests, Seat, has_charted, is_truthful, note }
 import ./flight { Flight, Route, fly }
 import ./grid { Spot }
 import ./paths { is_within }
-import ./sound { Bearing, Click, carries, echo, echoes, overhear }
+import ./sound { Bearing, Click, echo, echoes, is_bearing, is_in_scrap, overhear }
 
 pub data Bird { spot: Spot, chart: Chart }
 
 pub spec fn fits_cave(bird: Bird, cave: Cave, nests: Nests) -> Bool {
   cave.passages.has(bird.spot) and is_truthful(bird.chart, cave, nests)
-}
-
-// Whether the two charts are the same, apart from spots that pass the test.
-pub spec fn differs_only(before: Chart, after: Chart, may_differ: fn(Spot) -> Bool) -> Bool {
-  every spot: Spot { after.get(spot) == before.get(spot) or may_differ(spot) }
 }
 
 // Whether a bird that's at `here` hears the spot, when a click is made at `from`.
@@ -27,8 +22,12 @@ pub spec fn hears(
   spot: Spot,
 ) -> Bool {
   if is_caller { return echoes(cave.passages, from, click, spot) }
-  is_within(cave.passages, from, here, click.range)
-    and carries(cave.passages, from, click, here, spot)
+  is_within(cave.passages, from, here, click.range) and is_in_scrap(cave, from, click, here, spot)
+}
+
+// Only a bird's own soft click is clear.
+pub spec fn click_clarity(click: Click, is_caller: Bool) -> Clarity {
+  if is_caller and click is :soft { :clear } else { :faint }
 }
 
 pub fn Bird.touch_ground(edit self, cave: Cave, nests: Nests) {
@@ -89,9 +88,17 @@ pub spec fn has_heard(
     and (fits_cave(after, cave, nests) or not fits_cave(before, cave, nests))
     and (bearing is not none)
       == (not is_caller and is_within(cave.passages, from, before.spot, click.range))
-    and differs_only(
+    and (if bearing is some(sides) {
+      is_bearing(sides, cave.passages, from, click, before.spot)
+    } else {
+      true
+    })
+    and has_charted(
       before.chart,
       after.chart,
+      cave,
+      nests,
+      click_clarity(click, is_caller),
       spot => hears(cave, from, click, before.spot, is_caller, spot),
     )
 }
@@ -136,5 +143,12 @@ pub fn notice_nest(edit birds: List<Bird>, cave: Cave, nests: Nests, ledge: Spot
 pub spec fn has_noticed(before: Bird, after: Bird, cave: Cave, nests: Nests, ledge: Spot) -> Bool {
   after.spot == before.spot
     and (fits_cave(after, cave, nests) or not fits_cave(before, cave, nests))
-    and differs_only(before.chart, after.chart, spot => spot == ledge and spot == before.spot)
+    and has_charted(
+      before.chart,
+      after.chart,
+      cave,
+      nests,
+      :clear,
+      spot => spot == ledge and spot == before.spot,
+    )
 }

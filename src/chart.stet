@@ -33,19 +33,39 @@ pub spec fn is_truthful(chart: Chart, cave: Cave, nests: Nests) -> Bool {
 pub fn mark_for(cave: Cave, nests: Nests, spot: Spot, clarity: Clarity) -> Mark {
   claim is_true(result, cave, nests, spot)
 
+  // A faint sound never tells a ledge's worth or its nest, and a clear one is up to date.
+  claim if cave.ledges.has(spot) {
+    (result is :faint_ledge) == (clarity is :faint)
+      and (result is :nest(_)) == (clarity is :clear and nests.has(spot))
+  }
+
   if not cave.passages.has(spot) { return :rock }
   worth = cave.ledges.get(spot) else return :passage
   if clarity is :faint { return :faint_ledge }
   if nests.get(spot) is some(owner) { :nest(owner) } else { :ledge(worth) }
 }
 
-// Adds the spots to the chart. A faint mark never replaces one that's already there.
-pub fn note(edit chart: Chart, cave: Cave, nests: Nests, spots: Set<Spot>, clarity: Clarity) {
-  claim every spot: Spot {
-    chart.has(spot) == ((old chart).has(spot) or spots.has(spot))
+// Whether each spot that was sensed is now marked, and every other spot is as it was. A faint mark
+// never replaces one that's already there.
+pub spec fn has_charted(
+  before: Chart,
+  after: Chart,
+  cave: Cave,
+  nests: Nests,
+  clarity: Clarity,
+  is_sensed: fn(Spot) -> Bool,
+) -> Bool {
+  every spot: Spot {
+    if is_sensed(spot) and (clarity is :clear or not before.has(spot)) {
+      after.get(spot) == mark_for(cave, nests, spot, clarity)
+    } else {
+      after.get(spot) == before.get(spot)
+    }
   }
+}
 
-  claim every spot: Spot { spots.has(spot) or chart.get(spot) == (old chart).get(spot) }
+pub fn note(edit chart: Chart, cave: Cave, nests: Nests, spots: Set<Spot>, clarity: Clarity) {
+  claim has_charted(old chart, chart, cave, nests, clarity, spot => spots.has(spot))
   claim if is_truthful(old chart, cave, nests) { is_truthful(chart, cave, nests) }
 
   for spot in spots {

@@ -1,11 +1,11 @@
 // The rules of one night in the cave.
-import ./bird { Bird, differs_only, fits_cave, hears, notice_nest, spread_click }
+import ./bird { Bird, click_clarity, fits_cave, hears, notice_nest, spread_click }
 import ./cave { Cave, Worth }
-import ./chart { Chart, Nests, Seat }
+import ./chart { Chart, Clarity, Nests, Seat, has_charted, mark_for }
 import ./flight { Flight, Route, follows }
 import ./grid { Direction, Spot }
 import ./paths { is_within }
-import ./sound { Bearing, Click, wall_distance }
+import ./sound { Bearing, Click, is_bearing, is_wall_distance, wall_distance }
 import ./turns { FlockSize, Rounds, Turns, one_bird_left, one_turn_passed }
 
 pub type Move = fly(Route) | click(Click) | nest | rest
@@ -33,8 +33,13 @@ pub type Game {
 pub fn Game.new(take cave: Cave, flock_size: FlockSize, rounds: Rounds) -> Game {
   // Every bird starts at the entrance, and knows of no other spot.
   claim every bird in result.birds {
-    bird.spot == result.cave.entrance and every spot, _ in bird.chart { spot == bird.spot }
+    bird.spot == cave.entrance and every spot: Spot {
+      bird.chart.get(spot)
+        == if spot == bird.spot { some(mark_for(cave, result.nests, spot, :clear)) } else { none }
+    }
   }
+
+  claim identical(result.cave, cave) and result.nests.is_empty()
 
   // Nobody has had a turn yet.
   claim result.turns.last_round == rounds and result.birds.size == flock_size
@@ -71,6 +76,10 @@ spec fn senses(
   }
 }
 
+spec fn clarity_of(move: Move, is_mover: Bool) -> Clarity {
+  if move is :click(click) { click_clarity(click, is_mover) } else { :clear }
+}
+
 pub fn Game.play(edit self, mover: Seat, move: Move) -> Outcome {
   require mover < @birds.size
 
@@ -84,14 +93,33 @@ pub fn Game.play(edit self, mover: Seat, move: Move) -> Outcome {
   claim if succeeds { one_turn_passed(old @turns, @turns) }
   claim identical(@cave, old @cave) and @turns.is_present == old @turns.is_present
 
-  // A chart changes only where its owner heard or touched something.
+  // A chart gains each spot that its owner heard or touched, and changes nowhere else.
   claim if succeeds {
     every seat, bird in @birds {
-      differs_only(
+      has_charted(
         (old @birds)[seat].chart,
         bird.chart,
+        @cave,
+        @nests,
+        clarity_of(move, seat == mover),
         spot => senses(old self, mover, move, result, seat, spot),
       )
+    }
+  }
+
+  // No mark is ever rubbed out, and a ledge whose worth or nest is known never fades to `?`.
+  claim every seat, bird in @birds {
+    every spot, mark in (old @birds)[seat].chart {
+      bird.chart.get(spot) is some(kept) and (kept is not :faint_ledge or mark is :faint_ledge)
+    }
+  }
+
+  // My click never tells a rival what a ledge is worth, or who has nested there.
+  claim if move is :click(_) {
+    every seat, bird in @birds {
+      seat == mover or every spot, mark in bird.chart {
+        mark is :passage | :faint_ledge or (old @birds)[seat].chart.get(spot) == mark
+      }
     }
   }
 
@@ -105,6 +133,26 @@ pub fn Game.play(edit self, mover: Seat, move: Move) -> Outcome {
             and is_within(@cave.passages, @birds[mover].spot, bird.spot, click.range))
       }
   }
+
+  // The caller gets the true distance to each wall, and a listener gets the true bearing.
+  claim if succeeds and move is :click(click) and result is :clicked(walls, bearings) {
+    from = @birds[mover].spot
+    walls.size == 4
+      and (every i, (side, steps) in walls {
+        side == Direction.all[i] and is_wall_distance(steps, @cave.passages, from, click, side)
+      })
+      and every seat, bird in @birds {
+        if bearings.get(seat) is some(some(sides)) {
+          is_bearing(sides, @cave.passages, from, click, bird.spot)
+        }
+      }
+  }
+
+  claim if succeeds and move is :nest {
+    result is :nested(worth) and @cave.ledges.get(@birds[mover].spot) == worth
+  }
+
+  claim if succeeds and move is :rest { result is :rested }
 
   // A bird moves only by its own flight, which follows its route and stops at rock.
   claim every seat, bird in @birds {
