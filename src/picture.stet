@@ -11,7 +11,7 @@ pub fn seat_letter(seat: Seat) -> Str { ["A", "B", "C", "D", "E"][seat] }
 
 // This isn't given the cave, so it can only draw what the bird knows.
 pub fn draw_chart(bird: Bird, entrance: Spot) -> Text {
-  draw(bird.chart, (spot, mark) => if spot == bird.spot {
+  draw(lay_out(bird.chart), (spot, mark) => if spot == bird.spot {
     "@"
   } else {
     symbol(spot, mark, entrance)
@@ -21,7 +21,7 @@ pub fn draw_chart(bird: Bird, entrance: Spot) -> Text {
 // The whole cave, with each nest shown beside its ledge's worth.
 pub fn draw_whole_cave(cave: Cave, nests: Nests) -> Text {
   chart = Map.of(beside(cave.passages).keys(), spot => (spot, mark_for(cave, nests, spot, :clear)))
-  draw(chart, (spot, mark) => {
+  draw(lay_out(chart), (spot, mark) => {
     text = symbol(spot, mark, cave.entrance)
     if mark is :nest(_) { "{text}{cave.ledges[spot]}" } else { text }
   })
@@ -37,25 +37,81 @@ fn symbol(spot: Spot, mark: Mark, entrance: Spot) -> Text {
   }
 }
 
-// Draws the smallest rectangle that holds every mark, with north at the top.
-fn draw(chart: Chart, symbol_for: fn(Spot, Mark) -> Text) -> Text {
+// A rectangle of marks, in rows from north to south. Its first spot is the north-west corner.
+data Sheet { corner: Spot, rows: List<List<Mark?>> }
+
+spec fn Sheet.width(self) -> Int {
+  if @rows.size == 0 { 0 } else { @rows[0].size }
+}
+
+// Whether this is the smallest sheet that holds every mark, with each in its place and no others.
+spec fn Sheet.shows(self, chart: Chart) -> Bool {
+  (west, north) = (@corner.x, @corner.y)
+  (east, south) = (west + @width() - 1, north + @rows.size - 1)
+  (every marks in @rows { marks.size == @width() })
+    and (every spot, _ in chart { west <= spot.x <= east and north <= spot.y <= south })
+    and (any spot, _ in chart { spot.x == west })
+    and (any spot, _ in chart { spot.x == east })
+    and (any spot, _ in chart { spot.y == north })
+    and (any spot, _ in chart { spot.y == south })
+    and every row, marks in @rows {
+      every column, known in marks {
+        known == chart.get(Spot { x: west + column, y: north + row })
+      }
+    }
+}
+
+fn lay_out(chart: Chart) -> Sheet {
+  claim result.shows(chart)
+
   (west, east) = span(chart.map((spot, _) => spot.x))
   (north, south) = span(chart.map((spot, _) => spot.y))
+  rows = List.filled_by(south - north + 1, row => {
+    List.filled_by(east - west + 1, column => chart.get(Spot { x: west + column, y: north + row }))
+  })
+
+  Sheet { corner: Spot { x: west, y: north }, rows }
+}
+
+fn draw(sheet: Sheet, symbol_for: fn(Spot, Mark) -> Text) -> Text {
   var picture = ""
-  for y in north..=south {
-    var row = "  "
-    for x in west..=east {
-      spot = Spot { x, y }
-      row.add(if chart.get(spot) is some(mark) { symbol_for(spot, mark).pad_end(2) } else { "  " })
+  for row, marks in sheet.rows {
+    var line = "  "
+    for column, known in marks {
+      spot = Spot { x: sheet.corner.x + column, y: sheet.corner.y + row }
+      line.add(if known is some(mark) { symbol_for(spot, mark).pad_end(2) } else { "  " })
     }
 
-    picture.add("{row.trim_end()}\n")
+    picture.add("{line.trim_end()}\n")
   }
 
   picture
 }
 
 fn span(numbers: [Int]) -> (Int, Int) {
+  claim numbers.has(result.0) and numbers.has(result.1)
+  claim every number in numbers { result.0 <= number <= result.1 }
+
   sorted = numbers.sorted()
   (sorted[0], sorted[sorted.size - 1])
+}
+
+proof fn same_sheet(a: Sheet, b: Sheet, chart_a: Chart, chart_b: Chart) {
+  require chart_a == chart_b, a.shows(chart_a), b.shows(chart_b)
+  claim identical(a, b)
+
+  prove a.corner == b.corner and a.width() == b.width() and a.rows.size == b.rows.size
+  prove every row in 0..a.rows.size { a.rows[row] == b.rows[row] }
+}
+
+// A picture depends on a chart's marks, and not on the order in which they were made.
+pub proof fn same_picture(a: Bird, b: Bird, entrance: Spot) {
+  require a == b
+  claim if draw_chart(a, entrance) returns picture_a and draw_chart(b, entrance) returns picture_b {
+    picture_a == picture_b
+  }
+
+  if lay_out(a.chart) returns sheet_a and lay_out(b.chart) returns sheet_b {
+    same_sheet(sheet_a, sheet_b, a.chart, b.chart)
+  }
 }
