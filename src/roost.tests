@@ -1,3 +1,7 @@
+import random { Rng }
+import ./bots { Bot }
+import ./referee { Referee }
+
 type Who = Int where 0 <= it < 7
 type Event = join | start(Who) | move(Who, Move) | chart(Who) | leave(Who) | time_out(Who)
 
@@ -32,4 +36,82 @@ test "an outbox that nobody reads stops growing, and ends its connection" {
   outbox = state.take_outbox(id)
   expect outbox.is_last and outbox.text.ends_with("xYou fell too far behind.\n")
   expect outbox.text.size < max_outbox_size + 100
+}
+
+// One of the roost's nights, with a referee that's given the same moves.
+data Mirror { id: NightId, players: List<PlayerId>, bots: List<Bot>, referee: Referee }
+
+fn Roost.begin_mirror(edit self, edit tx: Tx, flock_size: Int, seed: Int) -> Mirror {
+  @settings.seed = seed
+  id = NightId(@next_night)
+  names = List.filled_by(flock_size, seat => "bird{seat}of{flock_size}")
+  players = names.map(name => @join(edit tx, name) else panic("the name is free"))
+  if flock_size < max_birds { @start(edit tx, players[0]) }
+  var referee = Referee(cave.generate(seed), names, @settings.rounds)
+  for seat, player in players {
+    expect @take_outbox(player).text.ends_with(replace(edit referee.flyers[seat].unread, ""))
+  }
+
+  Mirror { id, players, bots: List.filled(flock_size, Bot {}), referee }
+}
+
+// Something happens in both. Mostly, the bird whose turn it is moves, but a sleepy one seldom does.
+fn Roost.act(edit self, edit tx: Tx, edit mirror: Mirror, edit rng: Rng, sleepy_seat: Int) {
+  mover = mirror.referee.mover() else return
+  seat = if rng.chance(0.85) { mover } else { rng.below(mirror.players.size) }
+  (player, flyer) = (mirror.players[seat], mirror.referee.flyers[seat])
+  if flyer.has_left { return }
+  if rng.chance(if mover == sleepy_seat { 0.5 } else { 0.02 }) {
+    @time_out(edit tx, mirror.id)
+    mirror.referee.time_out()
+  } else if rng.chance(0.05) {
+    @show_chart(edit tx, player)
+    mirror.referee.show_chart(seat)
+  } else if rng.chance(0.01) {
+    @leave(edit tx, player)
+    mirror.referee.leave(seat)
+  } else {
+    move = mirror.bots[seat].pick_move(edit rng, mirror.referee.cave, flyer.spot)
+    @play(edit tx, player, move)
+    mirror.referee.play(seat, move)
+  }
+}
+
+// Plays nights of two to five birds side by side until dawn, and returns all that was read.
+fn refereed_nights(seed: Int) -> Text {
+  var state = Roost { settings: Settings { rounds: 20, turn_time: 0s, seed: none } }
+  var tx = Tx.for_test(), rng = random.new(seed), read = ""
+  var mirrors = [2, 3, 4, 5].map(size => state.begin_mirror(edit tx, size, rng.below(1 << 40)))
+  while not state.nights.is_empty() {
+    state.act(edit tx, edit mirrors[rng.below(4)], edit rng, sleepy_seat: 2)
+    for edit mirror in mirrors {
+      is_dawn = mirror.referee.mover() is none
+      for seat, edit flyer in mirror.referee.flyers {
+        if not state.clients.has(mirror.players[seat]) { continue }
+        text = replace(edit flyer.unread, "")
+        expect state.take_outbox(mirror.players[seat])
+          == Outbox { text, is_last: is_dawn or flyer.has_left }
+        read.add(text)
+      }
+    }
+  }
+
+  expect mirrors.all(mirror => mirror.referee.mover() is none)
+  read
+}
+
+test "each player of four nights at once reads just what the referee says" (seed: Int) {
+  set_time_limit(120s)
+  _ = refereed_nights(seed)
+}
+
+test "the refereed nights reach every kind of news" {
+  set_time_limit(120s)
+  read = List.filled_by(12, seed => refereed_nights(seed)).join("")
+  missing = [
+    "north-east", "north-west", "south-east", "south-west", "right beside you",
+    "You bump", "and bump", "isn't your turn", "no ledge here", "already has a nest", "'s nest",
+    "free ledge", "ran out of time", "missed 3 turns", "has left", "wins!", "share the win",
+  ].filter(words => not read.contains(words))
+  expect missing == []
 }
