@@ -1,11 +1,14 @@
-// Puts the game into words.
-import ./bird { Bird }
+// Puts the game into words. Nothing here is given the cave or the game, so the words can't tell a
+// player more than the news does.
+import ./chart { Mark, Seat }
 import ./flight { Flight, max_flight }
-import ./game { Outcome, Refusal }
+import ./game { Refusal }
 import ./grid { Direction }
-import ./picture { legend }
+import ./news { News, Setting }
+import ./picture { draw_chart, legend, seat_letter }
 import ./score { Score, scoring_nests, winners }
 import ./sound { Bearing, Click }
+import ./turns { Rounds }
 
 pub fn help() -> Text {
   (soft, loud) = (Click.soft, Click.loud)
@@ -24,16 +27,35 @@ pub fn help() -> Text {
     """
 }
 
-// What the bird that moved is told.
-pub fn outcome_text(outcome: Outcome) -> Text {
-  match outcome {
-    :flew(flight) => flight_text(flight)
-    :clicked(walls, _) =>
-      "Steps to the wall: {walls.map(((side, steps)) => wall_text(side, steps)).join(", ")}."
-    :nested(worth) => "You build a nest worth {worth}."
-    :rested => "You rest."
+pub fn narrate(news: News, setting: Setting) -> Text {
+  names = setting.names
+  match news {
+    :dusk => dusk_text(names)
+    :refused(refusal) => "{refusal_text(refusal)}\n"
+    :flew(flight) => "{flight_text(flight)}\n"
+    :clicked(walls) => walls_text(walls)
+    :nested(worth) => "You build a nest worth {worth}.\n"
+    :rested => "You rest.\n"
+    :heard(caller, click, bearing) => "{overheard_text(names[caller], click, bearing)}\n"
+    :chart(bird) => draw_chart(bird, setting.entrance)
+    :your_turn(round, perch, score) => perch_text(perch, names)
+      + "{round_text(round, setting)}. Your turn, with a score of {score_text(score)}.\n"
+    :waiting(round, mover) => "{round_text(round, setting)}. Waiting for {names[mover]}.\n"
+    :timed_out => "You ran out of time, so you rest.\n"
+    :dropped(misses) => "You've missed {misses} turns in a row. Goodbye.\n"
+    :left(seat) => "{names[seat]} has left the cave.\n"
+    :dawn(picture, scores) => dawn_text(picture, scores, names)
   }
 }
+
+fn label(seat: Seat, names: [Text]) -> Text { "{names[seat]} ({seat_letter(seat)})" }
+
+fn dusk_text(names: [Text]) -> Text {
+  flock = List.filled_by(names.size, seat => label(seat, names)).join(", ")
+  "Dusk. You're at the entrance, in the dark. The flock: {flock}.\n"
+}
+
+fn round_text(round: Rounds, setting: Setting) -> Text { "Round {round} of {setting.last_round}" }
 
 fn flight_text(flight: Flight) -> Text {
   steps = flight.steps().with_noun("step", "steps")
@@ -41,11 +63,15 @@ fn flight_text(flight: Flight) -> Text {
   if flight.steps() == 0 { "You bump into rock." } else { "You fly {steps}, and bump into rock." }
 }
 
+fn walls_text(walls: [(Direction, Size?)]) -> Text {
+  "Steps to the wall: {walls.map(((side, steps)) => wall_text(side, steps)).join(", ")}.\n"
+}
+
 fn wall_text(side: Direction, distance: Size?) -> Text {
   if distance is some(steps) { "{side.name} {steps}" } else { "{side.name} too far to tell" }
 }
 
-pub fn overheard_text(caller: Str, click: Click, bearing: Bearing) -> Text {
+fn overheard_text(caller: Str, click: Click, bearing: Bearing) -> Text {
   source: Text = match bearing {
     [] => "right beside you"
     [:north, :east] => "from the north-east"
@@ -59,27 +85,36 @@ pub fn overheard_text(caller: Str, click: Click, bearing: Bearing) -> Text {
 }
 
 // The chart's `@` hides the ledge that a bird is on, so this says what's there.
-pub fn perch_text(bird: Bird, names: [Text]) -> Text {
-  match bird.chart[bird.spot] {
+fn perch_text(perch: Mark, names: [Text]) -> Text {
+  match perch {
     :ledge(worth) => "You're on a free ledge worth {worth}.\n"
     :nest(owner) => "You're at {names[owner]}'s nest.\n"
     :passage | :faint_ledge | :rock => ""
   }
 }
 
-pub table refusal_text(refusal: Refusal) -> Str {
+table refusal_text(refusal: Refusal) -> Str {
   :not_your_turn => "It isn't your turn."
   :no_ledge      => "There's no ledge here. It's still your turn."
   :ledge_taken   => "This ledge already has a nest. It's still your turn."
 }
 
 // The points, and the nests that make them up, as in "14 (9 + 5)".
-pub fn score_text(score: Score) -> Text {
+fn score_text(score: Score) -> Text {
   if score.nests.size < 2 { return "{score.points()}" }
   "{score.points()} ({score.nests.map(worth => "{worth}").join(" + ")})"
 }
 
-pub fn verdict_text(scores: [Score], names: [Text]) -> Text {
+fn dawn_text(picture: Str, scores: [Score], names: [Text]) -> Text {
+  var text = "Dawn. Light fills the cave.\n{picture}"
+  for score in scores {
+    text.add("{label(score.seat, names)}: {score_text(score)}\n")
+  }
+
+  "{text}{verdict_text(scores, names)}\n"
+}
+
+fn verdict_text(scores: [Score], names: [Text]) -> Text {
   match winners(scores).map(seat => names[seat]) {
     [] => "Nobody nested, so nobody wins."
     [winner] => "{winner} wins!"
