@@ -57,6 +57,27 @@ pub fn Game.new(take cave: Cave, flock_size: FlockSize, rounds: Rounds) -> Game 
   }
 }
 
+// A move is refused only out of turn, or for a nest that isn't on a free ledge.
+pub spec fn Game.refusal(self, mover: Int, move: Move) -> Refusal? {
+  if @turns.current != mover { return :not_your_turn }
+  here = @birds[mover].spot
+  if move is not :nest { return none }
+  if not @cave.ledges.has(here) {
+    :no_ledge
+  } else if @nests.has(here) {
+    :ledge_taken
+  } else {
+    none
+  }
+}
+
+// Whether these are the true distances to the walls, to the north, east, south and west.
+pub spec fn are_walls(walls: [(Direction, Size?)], cave: Cave, from: Spot, click: Click) -> Bool {
+  walls.size == 4 and every i, (side, steps) in walls {
+    side == Direction.all[i] and is_wall_distance(steps, cave.passages, from, click, side)
+  }
+}
+
 // Whether the bird at `seat` hears or touches the spot, when the one at `mover` makes this move.
 spec fn senses(
   game: Game,
@@ -83,12 +104,13 @@ spec fn clarity_of(move: Move, is_mover: Bool) -> Clarity {
 pub fn Game.play(edit self, mover: Seat, move: Move) -> Outcome {
   require mover < @birds.size
 
-  // A move is refused only out of turn, or for a nest that isn't on a free ledge.
-  claim succeeds
-    == (old @turns.current == mover
-      and (move is not :nest
-        or (@cave.ledges.has((old @birds)[mover].spot)
-          and not (old @nests).has((old @birds)[mover].spot))))
+  claim match (old self).refusal(mover, move) {
+    none => succeeds
+    some(:not_your_turn) => fails :not_your_turn
+    some(:no_ledge) => fails :no_ledge
+    some(:ledge_taken) => fails :ledge_taken
+  }
+
   claim if fails { identical(self, old self) } else { @turns.left() < (old @turns).left() }
   claim if succeeds { one_turn_passed(old @turns, @turns) }
   claim identical(@cave, old @cave) and @turns.is_present == old @turns.is_present
@@ -137,22 +159,20 @@ pub fn Game.play(edit self, mover: Seat, move: Move) -> Outcome {
   // The caller gets the true distance to each wall, and a listener gets the true bearing.
   claim if succeeds and move is :click(click) and result is :clicked(walls, bearings) {
     from = @birds[mover].spot
-    walls.size == 4
-      and (every i, (side, steps) in walls {
-        side == Direction.all[i] and is_wall_distance(steps, @cave.passages, from, click, side)
-      })
-      and every seat, bird in @birds {
-        if bearings.get(seat) is some(some(sides)) {
-          is_bearing(sides, @cave.passages, from, click, bird.spot)
-        }
+    are_walls(walls, @cave, from, click) and every seat, bird in @birds {
+      if bearings.get(seat) is some(some(sides)) {
+        is_bearing(sides, @cave.passages, from, click, bird.spot)
       }
+    }
   }
 
   claim if succeeds and move is :nest {
     result is :nested(worth) and @cave.ledges.get(@birds[mover].spot) == worth
   }
 
-  claim if succeeds and move is :rest { result is :rested }
+  claim if succeeds and move is :rest {
+    result is :rested and identical(@birds, old @birds) and identical(@nests, old @nests)
+  }
 
   // A bird moves only by its own flight, which follows its route and stops at rock.
   claim every seat, bird in @birds {
@@ -202,6 +222,7 @@ pub fn Game.play(edit self, mover: Seat, move: Move) -> Outcome {
 pub fn Game.leave(edit self, seat: Seat) {
   require seat < @birds.size
   claim identical(self, Game { ..old self, turns: @turns })
+  claim if old @turns.current == seat { @turns.left() < (old @turns).left() }
   claim one_bird_left(old @turns, @turns, seat) and @turns.left() <= (old @turns).left()
 
   @turns.leave(seat)

@@ -4,12 +4,12 @@ import ./cave { Cave }
 import ./chart { Seat }
 import ./game { Game, Move, Outcome }
 import ./narration { narrate }
-import ./news { News, Setting }
+import ./news { News, Setting, is_move_news, is_turn_news }
 import ./picture { draw_whole_cave }
 import ./player { Player, PlayerId }
 import ./score { score_of, standings }
 import ./sound { Bearing, Click }
-import ./turns { Rounds }
+import ./turns { Rounds, one_bird_left, one_turn_passed }
 
 // A player who misses this many turns in a row is taken out of the game.
 const max_missed_turns = 3
@@ -18,11 +18,32 @@ const max_missed_turns = 3
 pub data Message { to: PlayerId, text: Text, is_last: Bool }
 
 pub type Night {
-  game: Game,
-  players: List<Player>,
-  missed_turns: List<Size>,  // for each seat, since its last move
-  turn_began: MonotonicTime,
-  unsent: List<List<News>>,  // for each seat
+  pub readonly game: Game,
+  pub readonly players: List<Player>,
+  pub readonly missed_turns: List<Size>,  // for each seat, since its last move
+  pub readonly turn_began: MonotonicTime,
+  pub readonly unsent: List<List<News>>,  // for each seat
+}
+  claim @game.birds.size == @players.size == @missed_turns.size == @unsent.size
+
+// Whether the player has been told news that passes the test, on top of what was unsent before. A
+// player who has left is told nothing.
+spec fn Night.has_told_seat(self, before: Night, seat: Seat, is_owed: fn([News]) -> Bool) -> Bool {
+  (earlier, now) = (before.unsent[seat], @unsent[seat])
+  if not @game.turns.is_present[seat] { return identical(now, earlier) }
+  earlier.size <= now.size
+    and identical(now[..earlier.size], earlier)
+    and is_owed(now[earlier.size..])
+}
+
+spec fn Night.has_told(self, before: Night, is_owed: fn([News], Seat) -> Bool) -> Bool {
+  @unsent.size == before.unsent.size
+    and every seat in 0..@unsent.size { @has_told_seat(before, seat, news => is_owed(news, seat)) }
+}
+
+// Whether all but the last piece of news pass the test, and the last announces the turn.
+spec fn then_turn(news: [News], game: Game, seat: Seat, is_owed: fn([News]) -> Bool) -> Bool {
+  news.size > 0 and is_owed(news[..news.size - 1]) and is_turn_news(news[news.size - 1], game, seat)
 }
 
 pub fn Night.new(
@@ -31,6 +52,14 @@ pub fn Night.new(
   rounds: Rounds,
   now: MonotonicTime,
 ) -> Night {
+  claim result.players == players and result.game.turns.last_round == rounds
+  claim every seat, news in result.unsent {
+    result.game.turns.had(seat) == 0
+      and news.size == 2
+      and news[0] is :dusk
+      and is_turn_news(news[1], result.game, seat)
+  }
+
   var night = Night {
     game: Game(cave, players.size, rounds),
     missed_turns: List.filled(players.size, 0),
@@ -48,22 +77,57 @@ pub fn Night.is_over(self) -> Bool { @game.turns.current is none }
 
 // One message for each player who has news.
 pub fn Night.take_messages(edit self) -> List<Message> {
-  setting = @setting()
+  claim identical(self, Night { ..old self, unsent: @unsent })
+    and every news in @unsent { news.is_empty() }
+
+  // Each message is made from its own player's news and the setting, and nobody's news is lost.
+  claim result.size == (old @unsent).count(news => not news.is_empty())
+  claim every seat, news in old @unsent {
+    news.is_empty() or result.has(message_of(@players[seat].id, news, @setting()))
+  }
+
+  claim every message in result {
+    any seat, news in old @unsent { message == message_of(@players[seat].id, news, @setting()) }
+  }
+
+  (setting, unsent) = (@setting(), replace(edit @unsent, List.filled(@players.size, [])))
   var messages = List<Message>()
-  for seat in 0..@players.size {
-    news = replace(edit @unsent[seat], [])
+  for seat, news in unsent {
     if not news.is_empty() { messages.push(message_of(@players[seat].id, news, setting)) }
   }
 
   messages
 }
 
-fn message_of(to: PlayerId, news: [News], setting: Setting) -> Message {
+pub fn message_of(to: PlayerId, news: [News], setting: Setting) -> Message {
   text = news.map(item => narrate(item, setting)).join("")
   Message { to, text, is_last: news.any(item => item.is_last()) }
 }
 
 pub fn Night.play(edit self, id: PlayerId, move: Move, now: MonotonicTime) {
+  spec player = (old self).seat_of(id)
+
+  // A move that's refused costs nothing and buys no time, and no rival is told of it.
+  claim if (old @game).refusal(player, move) is some(refusal) {
+    identical(self, Night { ..old self, unsent: @unsent }) and @has_told(old self, (news, seat) => {
+      if seat == player { news == [:refused(refusal)] } else { news.is_empty() }
+    })
+  }
+
+  claim if (old @game).refusal(player, move) is none {
+    one_turn_passed(old @game.turns, @game.turns)
+      and @turn_began == now
+      and @missed_turns == (old @missed_turns).with_item_at(player, 0)
+      and @has_told(old self, (news, seat) => {
+        then_turn(
+          news,
+          @game,
+          seat,
+          first => is_move_news(first, old @game, @game, player, move, seat),
+        )
+      })
+  }
+
   (mover, before) = (@seat_of(id), @game.birds)
   outcome = @game.play(mover, move) catch refusal { return @tell(mover, :refused(refusal)) }
   @missed_turns[mover] = 0
@@ -94,6 +158,18 @@ fn Night.tell_listeners(
   bearings: [Bearing?],
   before: [Bird],
 ) {
+  proved require bearings.size == before.size == @players.size
+  claim identical(self, Night { ..old self, unsent: @unsent })
+  claim @has_told(old self, (news, seat) => {
+    if bearings.get(seat) is some(some(bearing)) {
+      news.size == (if @game.birds[seat].chart == before[seat].chart { 1 } else { 2 })
+        and news[0] == :heard(caller, click, bearing)
+        and (news.size == 1 or news[1] == :chart(@game.birds[seat]))
+    } else {
+      news.is_empty()
+    }
+  })
+
   for seat, heard in bearings {
     bearing = heard else continue
     @tell(seat, :heard(caller, click, bearing))
@@ -107,6 +183,41 @@ pub fn Night.is_late(self, turn_time: Duration, now: MonotonicTime) -> Bool {
 
 // Ends the turn of a player who has taken too long.
 pub fn Night.time_out(edit self, now: MonotonicTime) {
+  // Dawn comes closer, and nothing moves in the cave or changes on a chart.
+  claim @game.turns.left() < (old @game.turns).left()
+  claim identical(@game.cave, old @game.cave)
+    and identical(@game.nests, old @game.nests)
+    and identical(@game.birds, old @game.birds)
+  claim @players == old @players and @turn_began == now
+
+  // The player rests, which rivals can't tell from any other silent move, or is dropped.
+  claim if old @game.turns.current is some(late) {
+    misses = (old @missed_turns)[late] + 1
+    @missed_turns == (old @missed_turns).with_item_at(late, misses)
+      and if misses == 3 {
+        one_bird_left(old @game.turns, @game.turns, late)
+          and @unsent[late] == (old @unsent)[late] + [:dropped(3)]
+          and every seat in 0..@unsent.size {
+            seat == late
+              or @has_told_seat(
+                old self,
+                seat,
+                news => then_turn(news, @game, seat, first => first == [:left(late)]),
+              )
+          }
+      } else {
+        one_turn_passed(old @game.turns, @game.turns)
+          and @has_told(
+            old self,
+            (news, seat) => then_turn(news, @game, seat, first => if seat == late {
+              first == [:timed_out]
+            } else {
+              first.is_empty()
+            }),
+          )
+      }
+  }
+
   mover = @game.turns.current else panic("the night is over")
   @missed_turns[mover] += 1
   if @missed_turns[mover] == max_missed_turns {
@@ -120,11 +231,37 @@ pub fn Night.time_out(edit self, now: MonotonicTime) {
 }
 
 pub fn Night.show_chart(edit self, id: PlayerId) {
-  seat = @seat_of(id)
-  @tell(seat, :chart(@game.birds[seat]))
+  // It costs nothing and buys no time, and no rival is told of it.
+  claim identical(self, Night { ..old self, unsent: @unsent })
+  claim @has_told(old self, (news, seat) => {
+    if seat == @seat_of(id) { news == [:chart(@game.birds[seat])] } else { news.is_empty() }
+  })
+
+  asker = @seat_of(id)
+  @tell(asker, :chart(@game.birds[asker]))
 }
 
-pub fn Night.leave(edit self, id: PlayerId, now: MonotonicTime) { @vacate(@seat_of(id), now) }
+pub fn Night.leave(edit self, id: PlayerId, now: MonotonicTime) {
+  spec leaver = (old self).seat_of(id)
+  claim one_bird_left(old @game.turns, @game.turns, leaver)
+  claim identical(@game.cave, old @game.cave)
+    and identical(@game.nests, old @game.nests)
+    and identical(@game.birds, old @game.birds)
+  claim @players == old @players and @missed_turns == old @missed_turns
+
+  // The others are told who left. Only if it was that player's turn does a new one begin.
+  claim if old @game.turns.current == leaver {
+    @turn_began == now
+      and @has_told(
+        old self,
+        (news, seat) => then_turn(news, @game, seat, first => first == [:left(leaver)]),
+      )
+  } else {
+    @turn_began == old @turn_began and @has_told(old self, (news, _) => news == [:left(leaver)])
+  }
+
+  @vacate(@seat_of(id), now)
+}
 
 fn Night.vacate(edit self, seat: Seat, now: MonotonicTime) {
   had_turn = @game.turns.current == seat
@@ -135,6 +272,9 @@ fn Night.vacate(edit self, seat: Seat, now: MonotonicTime) {
 
 // Announces the next turn, or the dawn.
 fn Night.open_turn(edit self, now: MonotonicTime) {
+  claim identical(self, Night { ..old self, unsent: @unsent, turn_began: now })
+  claim @has_told(old self, (news, seat) => news.size == 1 and is_turn_news(news[0], @game, seat))
+
   @turn_began = now
   mover = @game.turns.current
     else return @tell_all(:dawn(draw_whole_cave(@game.cave, @game.nests), standings(@game)))
@@ -146,16 +286,21 @@ fn Night.open_turn(edit self, now: MonotonicTime) {
   }
 }
 
-fn Night.setting(self) -> Setting {
+pub fn Night.setting(self) -> Setting {
   names = @players.map(each => Text(each.name))
   Setting { names, entrance: @game.cave.entrance, last_round: @game.turns.last_round }
 }
 
-fn Night.seat_of(self, id: PlayerId) -> Seat {
+pub fn Night.seat_of(self, id: PlayerId) -> Seat {
+  claim result < @players.size and @players[result].id == id
+
   @players.find_where(each => each.id == id) else panic("the player isn't in this night")
 }
 
 fn Night.tell_all(edit self, news: News) {
+  claim identical(self, Night { ..old self, unsent: @unsent })
+  claim @has_told(old self, (told, _) => identical(told, [news]))
+
   for seat in 0..@players.size { @tell(seat, news) }
 }
 

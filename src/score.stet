@@ -74,16 +74,20 @@ proof fn rank_by_count(worths: [Worth], rank: Int, bar: Int) {
   claim (worths[rank] >= bar) == (rank < worths.count(worth => worth >= bar))
 }
 
-// Every bird's score, best first. Birds that tie are in the order of their seats.
+// Whether this is every bird's score, best first. Birds that tie are in the order of their seats.
+pub spec fn are_standings(scores: [Score], game: Game) -> Bool {
+  scores.size == game.birds.size
+    and (every seat in 0..game.birds.size { scores.count(score => score.seat == seat) == 1 })
+    and (every score in scores { is_earned(score, game) })
+    and every place in 1..scores.size {
+      (above, below) = (scores[place - 1], scores[place])
+      above.nests.sum() > below.nests.sum()
+        or (above.nests.sum() == below.nests.sum() and above.seat < below.seat)
+    }
+}
+
 pub fn standings(game: Game) -> List<Score> {
-  claim result.size == game.birds.size
-  claim every seat in 0..game.birds.size { result.count(score => score.seat == seat) == 1 }
-  claim every score in result { is_earned(score, game) }
-  claim every place in 1..result.size {
-    (above, below) = (result[place - 1], result[place])
-    above.points() > below.points()
-      or (above.points() == below.points() and above.seat < below.seat)
-  }
+  claim are_standings(result, game)
 
   List.filled_by(game.birds.size, seat => score_of(game, seat)).sorted_by(score => -score.points())
 }

@@ -69,6 +69,11 @@ pub fn Turns.leave(edit self, seat: Seat) {
   require seat < @is_present.size
   claim one_bird_left(old self, self, seat)
   claim @left() <= (old self).left()
+  claim if old @current == seat {
+    @left() < (old self).left()
+  } else {
+    @current == old @current and @round == old @round
+  }
 
   @is_present[seat] = false
   if @current == seat {
