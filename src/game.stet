@@ -79,7 +79,7 @@ pub spec fn are_walls(walls: [(Direction, Size?)], cave: Cave, from: Spot, click
 }
 
 // Whether the bird at `seat` hears or touches the spot, when the one at `mover` makes this move.
-spec fn senses(
+pub spec fn senses(
   game: Game,
   mover: Seat,
   move: Move,
@@ -97,8 +97,60 @@ spec fn senses(
   }
 }
 
-spec fn clarity_of(move: Move, is_mover: Bool) -> Clarity {
+pub spec fn clarity_of(move: Move, is_mover: Bool) -> Clarity {
   if move is :click(click) { click_clarity(click, is_mover) } else { :clear }
+}
+
+// All that a move does to the game.
+pub spec fn is_played(
+  before: Game,
+  after: Game,
+  mover: Seat,
+  move: Move,
+  outcome: Outcome,
+) -> Bool {
+  identical(after.cave, before.cave)
+    and one_turn_passed(before.turns, after.turns)
+    and has_moved(before, after, mover, move, outcome)
+    and has_built(before, after, mover, move)
+    and has_sensed(before, after, mover, move, outcome)
+}
+
+// A bird moves only by its own flight, which follows its route and stops at rock.
+spec fn has_moved(before: Game, after: Game, mover: Seat, move: Move, outcome: Outcome) -> Bool {
+  every seat, bird in after.birds {
+    if seat == mover and move is :fly(route) {
+      outcome is :flew(flight)
+        and follows(flight, before.cave.passages, before.birds[seat].spot, route)
+        and flight.trail.last() == bird.spot
+    } else {
+      bird.spot == before.birds[seat].spot
+    }
+  }
+}
+
+// A nest is only added where the mover builds it, and the others stay as they were.
+spec fn has_built(before: Game, after: Game, mover: Seat, move: Move) -> Bool {
+  if move is not :nest { return identical(after.nests, before.nests) }
+  here = before.birds[mover].spot
+  after.nests.entry_list() == before.nests.entry_list() + [MapEntry { key: here, value: mover }]
+    and every spot: Spot {
+      after.nests.get(spot) == if spot == here { mover } else { before.nests.get(spot) }
+    }
+}
+
+// A chart gains each spot that its owner heard or touched, and changes nowhere else.
+spec fn has_sensed(before: Game, after: Game, mover: Seat, move: Move, outcome: Outcome) -> Bool {
+  every seat, bird in after.birds {
+    has_charted(
+      before.birds[seat].chart,
+      bird.chart,
+      after.cave,
+      after.nests,
+      clarity_of(move, seat == mover),
+      spot => senses(before, mover, move, outcome, seat, spot),
+    )
+  }
 }
 
 pub fn Game.play(edit self, mover: Seat, move: Move) -> Outcome {
@@ -112,22 +164,7 @@ pub fn Game.play(edit self, mover: Seat, move: Move) -> Outcome {
   }
 
   claim if fails { identical(self, old self) } else { @turns.left() < (old @turns).left() }
-  claim if succeeds { one_turn_passed(old @turns, @turns) }
-  claim identical(@cave, old @cave) and @turns.is_present == old @turns.is_present
-
-  // A chart gains each spot that its owner heard or touched, and changes nowhere else.
-  claim if succeeds {
-    every seat, bird in @birds {
-      has_charted(
-        (old @birds)[seat].chart,
-        bird.chart,
-        @cave,
-        @nests,
-        clarity_of(move, seat == mover),
-        spot => senses(old self, mover, move, result, seat, spot),
-      )
-    }
-  }
+  claim if succeeds { is_played(old self, self, mover, move, result) }
 
   // No mark is ever rubbed out, and a ledge whose worth or nest is known never fades to `?`.
   claim every seat, bird in @birds {
@@ -174,27 +211,8 @@ pub fn Game.play(edit self, mover: Seat, move: Move) -> Outcome {
     result is :rested and identical(@birds, old @birds) and identical(@nests, old @nests)
   }
 
-  // A bird moves only by its own flight, which follows its route and stops at rock.
-  claim every seat, bird in @birds {
-    bird.spot == (old @birds)[seat].spot or (seat == mover and move is :fly(_))
-  }
-
-  claim if succeeds and move is :fly(route) {
-    result is :flew(flight)
-      and follows(flight, @cave.passages, (old @birds)[mover].spot, route)
-      and flight.trail.last() == @birds[mover].spot
-  }
-
-  // No nest is ever lost or taken, and one is only added where the mover builds it.
+  // No nest is ever lost or taken.
   claim every spot, owner in old @nests { @nests.get(spot) == owner }
-  claim every spot: Spot {
-    @nests.get(spot)
-      == if succeeds and move is :nest and spot == @birds[mover].spot {
-        mover
-      } else {
-        (old @nests).get(spot)
-      }
-  }
 
   if @turns.current != mover { fail Refusal.not_your_turn }
   here = @birds[mover].spot

@@ -2,7 +2,7 @@
 import ./bird { Bird }
 import ./cave { Cave }
 import ./chart { Seat }
-import ./game { Game, Move, Outcome }
+import ./game { Game, Move, Outcome, is_played }
 import ./narration { narrate }
 import ./news { News, Setting, is_move_news, is_turn_news }
 import ./picture { draw_whole_cave }
@@ -28,7 +28,12 @@ pub type Night {
 
 // Whether the player has been told news that passes the test, on top of what was unsent before. A
 // player who has left is told nothing.
-spec fn Night.has_told_seat(self, before: Night, seat: Seat, is_owed: fn([News]) -> Bool) -> Bool {
+pub spec fn Night.has_told_seat(
+  self,
+  before: Night,
+  seat: Seat,
+  is_owed: fn([News]) -> Bool,
+) -> Bool {
   (earlier, now) = (before.unsent[seat], @unsent[seat])
   if not @game.turns.is_present[seat] { return identical(now, earlier) }
   earlier.size <= now.size
@@ -42,7 +47,7 @@ spec fn Night.has_told(self, before: Night, is_owed: fn([News], Seat) -> Bool) -
 }
 
 // Whether all but the last piece of news pass the test, and the last announces the turn.
-spec fn then_turn(news: [News], game: Game, seat: Seat, is_owed: fn([News]) -> Bool) -> Bool {
+pub spec fn then_turn(news: [News], game: Game, seat: Seat, is_owed: fn([News]) -> Bool) -> Bool {
   news.size > 0 and is_owed(news[..news.size - 1]) and is_turn_news(news[news.size - 1], game, seat)
 }
 
@@ -115,7 +120,8 @@ pub fn Night.play(edit self, id: PlayerId, move: Move, now: MonotonicTime) {
   }
 
   claim if (old @game).refusal(player, move) is none {
-    one_turn_passed(old @game.turns, @game.turns)
+    (any outcome: Outcome { is_played(old @game, @game, player, move, outcome) })
+      and @players == old @players
       and @turn_began == now
       and @missed_turns == (old @missed_turns).with_item_at(player, 0)
       and @has_told(old self, (news, seat) => {

@@ -1,0 +1,129 @@
+// Proves that until dawn, a player reads only what they hear or touch (NOTES.md, rules 2 and 4).
+//
+// Each proof takes two nights that look alike to one player, `me`, though their caves and their
+// other birds may differ in any way. It has something happen in both, and shows that they still
+// look alike, news included. Nothing calls this code.
+part proofs/privacy
+
+import ./bird { Bird }
+import ./cave { Cave, Worth }
+import ./chart { Chart, Clarity, Seat, mark_for }
+import ./game { Game, Move, Outcome, is_played }
+import ./grid { Direction, Spot }
+import ./news { News, is_heard, is_move_news, is_turn_news }
+import ./night { Night, then_turn }
+import ./player { PlayerId }
+import ./score { Score, is_earned, nests_worth }
+import ./sound { Click, arrives_from, is_in_scrap }
+import ./turns { Turns, one_turn_passed }
+
+// All that I may know of a game: whose turn it is, where the entrance is, my own spot and chart,
+// and what my own nests are worth.
+spec fn know_alike(a: Game, b: Game, me: Seat) -> Bool {
+  a.turns == b.turns
+    and a.cave.entrance == b.cave.entrance
+    and me < a.birds.size
+    and a.birds[me] == b.birds[me]
+    and every bar: Worth { nests_worth(a, me, bar) == nests_worth(b, me, bar) }
+}
+
+// Who plays and who has run out of time are no secret either.
+pub spec fn look_alike(a: Night, b: Night, me: Seat) -> Bool {
+  a.game.turns.current is not none
+    and know_alike(a.game, b.game, me)
+    and a.players == b.players
+    and a.missed_turns == b.missed_turns
+    and a.unsent[me] == b.unsent[me]
+}
+
+// Dawn shows the whole cave, so then two nights need only agree that it has come.
+pub spec fn look_alike_or_end(a: Night, b: Night, me: Seat) -> Bool {
+  look_alike(a, b, me) or (a.game.turns.current is none and b.game.turns.current is none)
+}
+
+// Whether the spot would be charted the same in both games.
+spec fn agree_at(a: Game, b: Game, spot: Spot, clarity: Clarity) -> Bool {
+  mark_for(a.cave, a.nests, spot, clarity) == mark_for(b.cave, b.nests, spot, clarity)
+}
+
+// Whether the rival's click comes to me from the same sides, with the same faint scrap.
+spec fn sounds_alike(a: Game, b: Game, me: Seat, rival: Seat, click: Click) -> Bool {
+  (here, from_a, from_b) = (a.birds[me].spot, a.birds[rival].spot, b.birds[rival].spot)
+  (every side: Direction {
+    arrives_from(a.cave.passages, from_a, click, here, side)
+      == arrives_from(b.cave.passages, from_b, click, here, side)
+  })
+    and every spot: Spot {
+      is_in_a = is_in_scrap(a.cave, from_a, click, here, spot)
+      is_in_a == is_in_scrap(b.cave, from_b, click, here, spot)
+        and (not is_in_a or agree_at(a, b, spot, :faint))
+    }
+}
+
+spec fn nests_under_me(game: Game, rival: Seat, move: Move, me: Seat) -> Bool {
+  move is :nest and game.birds[rival].spot == game.birds[me].spot
+}
+
+// Whether I hear and feel the same of the rival's two moves. That's so of any two that I can't
+// hear, wherever they're made, unless just one is a nest on the ledge that I'm on.
+pub spec fn seem_alike(
+  a: Game,
+  b: Game,
+  me: Seat,
+  rival: Seat,
+  move_a: Move,
+  move_b: Move,
+) -> Bool {
+  if is_heard(a, rival, move_a, me) and move_a is :click(click) {
+    move_b == move_a and is_heard(b, rival, move_b, me) and sounds_alike(a, b, me, rival, click)
+  } else {
+    not is_heard(b, rival, move_b, me)
+      and nests_under_me(a, rival, move_a, me) == nests_under_me(b, rival, move_b, me)
+  }
+}
+
+// A rival's move tells me only what I hear or feel of it.
+pub fn rival_moves(
+  edit a: Night,
+  edit b: Night,
+  me: Seat,
+  id: PlayerId,
+  move_a: Move,
+  move_b: Move,
+  now: MonotonicTime,
+) -> ProofOnly<Bool> {
+  claim result
+
+  rival = a.seat_of(id)
+  spec (old_a, old_b) = (a, b)
+  spec is_case = look_alike(a, b, me)
+    and rival != me
+    and a.game.refusal(rival, move_a) is none
+    and b.game.refusal(rival, move_b) is none
+    and seem_alike(a.game, b.game, me, rival, move_a, move_b)
+
+  a.play(id, move_a, now)
+  b.play(id, move_b, now)
+  prove if is_case { look_alike_or_end(a, b, me) } by {
+    prove old_b.seat_of(id) == rival
+    rival_games_agree(old_a.game, old_b.game, a.game, b.game, me, rival, move_a, move_b)
+    if a.game.turns.current is not none and a.game.turns.is_present[me] {
+      same_rival_news(
+        old_a.game,
+        old_b.game,
+        a.game,
+        b.game,
+        me,
+        rival,
+        move_a,
+        move_b,
+        before_turn(old_a, a, me),
+        before_turn(old_b, b, me),
+      )
+    }
+
+    still_alike(old_a, old_b, a, b, me)
+  }
+
+  proof_only(not is_case or look_alike_or_end(a, b, me))
+}
