@@ -8,13 +8,15 @@ part proofs/privacy
 import ./bird { Bird }
 import ./cave { Cave, Worth }
 import ./chart { Chart, Clarity, Seat, mark_for }
-import ./game { Game, Move, Outcome, is_played }
-import ./grid { Direction, Spot }
-import ./news { News, is_heard, is_move_news, is_turn_news }
+import ./flight { Flight, follows }
+import ./game { Game, Move, Outcome, are_walls, clarity_of, is_played }
+import ./grid { Direction, Spot, are_neighbors, is_ahead }
+import ./news { News, is_heard, is_move_news, is_report, is_turn_news }
 import ./night { Night, then_turn }
+import ./paths { Passages, is_within, within_more }
 import ./player { PlayerId }
 import ./score { Score, is_earned, nests_worth }
-import ./sound { Click, arrives_from, is_in_scrap }
+import ./sound { Click, arrives_from, echoes, is_in_scrap, is_open_ahead, is_wall_distance }
 import ./turns { Turns, one_turn_passed }
 
 // All that I may know of a game: whose turn it is, where the entrance is, my own spot and chart,
@@ -123,6 +125,69 @@ pub fn rival_moves(
     }
 
     still_alike(old_a, old_b, a, b, me)
+  }
+
+  proof_only(not is_case or look_alike_or_end(a, b, me))
+}
+
+// Whether I'd hear or touch the spot, if I made this move.
+spec fn would_sense(game: Game, me: Seat, move: Move, spot: Spot) -> Bool {
+  (passages, here) = (game.cave.passages, game.birds[me].spot)
+  match move {
+    :fly(route) => any flight: Flight {
+      follows(flight, passages, here, route) and (flight.trail.has(spot) or flight.wall == spot)
+    }
+    :click(click) => echoes(passages, here, click, spot)
+    :nest => spot == here
+    :rest => false
+  }
+}
+
+// Whether the caves differ only where my move wouldn't reach, or in what a faint echo leaves out.
+pub spec fn agree_for(a: Game, b: Game, me: Seat, move: Move) -> Bool {
+  every spot: Spot {
+    not would_sense(a, me, move, spot) or agree_at(a, b, spot, clarity_of(move, true))
+  }
+}
+
+// My own move, or its refusal, tells me only of the spots that it reaches. It doesn't tell me where
+// my rivals are, or whether they heard me.
+pub fn i_move(
+  edit a: Night,
+  edit b: Night,
+  id: PlayerId,
+  move: Move,
+  now: MonotonicTime,
+) -> ProofOnly<Bool> {
+  claim result
+
+  me = a.seat_of(id)
+  spec (old_a, old_b) = (a, b)
+  spec is_case = look_alike(a, b, me) and agree_for(a.game, b.game, me, move)
+  a.play(id, move, now)
+  b.play(id, move, now)
+  prove if is_case { look_alike_or_end(a, b, me) } by {
+    prove old_b.seat_of(id) == me
+    same_refusal(old_a.game, old_b.game, me, move)
+    if old_a.game.refusal(me, move) is some(refusal) {
+      told_alike(old_a, old_b, a, b, me, [:refused(refusal)])
+    } else {
+      my_games_agree(old_a.game, old_b.game, a.game, b.game, me, move)
+      if a.game.turns.current is not none {
+        same_own_news(
+          old_a.game,
+          old_b.game,
+          a.game,
+          b.game,
+          me,
+          move,
+          before_turn(old_a, a, me),
+          before_turn(old_b, b, me),
+        )
+      }
+
+      still_alike(old_a, old_b, a, b, me)
+    }
   }
 
   proof_only(not is_case or look_alike_or_end(a, b, me))

@@ -157,3 +157,244 @@ proof fn same_chart_news(news_a: News, news_b: News, a: Bird, b: Bird) {
     prove every spot: Spot { shown_a.chart.get(spot) == shown_b.chart.get(spot) }
   }
 }
+
+// Two nights still look alike after I've been told the same in both, with no new turn.
+proof fn told_alike(a: Night, b: Night, next_a: Night, next_b: Night, me: Seat, told: [News]) {
+  require look_alike(a, b, me), know_alike(next_a.game, next_b.game, me)
+  require next_a.game.turns.current is not none
+  require next_a.players == a.players, next_b.players == b.players
+  require next_a.missed_turns == next_b.missed_turns
+  require every news in told { news is :refused(_) | :left(_) }
+  require next_a.has_told_seat(a, me, news => news == told)
+  require next_b.has_told_seat(b, me, news => news == told)
+  claim look_alike(next_a, next_b, me)
+
+  if next_a.game.turns.is_present[me] {
+    spec (new_a, new_b) =
+      (next_a.unsent[me][a.unsent[me].size..], next_b.unsent[me][b.unsent[me].size..])
+    prove new_a == new_b
+    prove identical(next_a.unsent[me], a.unsent[me] + new_a)
+    prove identical(next_b.unsent[me], b.unsent[me] + new_b)
+  }
+}
+
+proof fn same_refusal(a: Game, b: Game, me: Seat, move: Move) {
+  require know_alike(a, b, me), agree_for(a, b, me, move)
+  claim a.refusal(me, move) == b.refusal(me, move)
+
+  if move is :nest { prove agree_at(a, b, a.birds[me].spot, :clear) }
+}
+
+// A flight is the same in any cave that has rock and passage in the same places along it.
+proof fn same_flight(
+  a: Passages,
+  b: Passages,
+  start: Spot,
+  route: [Direction],
+  flight_a: Flight,
+  flight_b: Flight,
+) {
+  require follows(flight_a, a, start, route), follows(flight_b, b, start, route)
+  require every spot: Spot {
+    not (flight_a.trail.has(spot) or flight_a.wall == spot) or a.has(spot) == b.has(spot)
+  }
+
+  claim identical(flight_a, flight_b)
+
+  prove every step in 0..min(flight_a.trail.size, flight_b.trail.size) {
+    flight_a.trail[step] == flight_b.trail[step]
+  }
+
+  prove flight_a.trail.size == flight_b.trail.size
+}
+
+// Whether two caves have rock and passage in the same places, as far as a click's echo reaches.
+spec fn echo_alike(a: Passages, b: Passages, here: Spot, click: Click) -> Bool {
+  a.has(here) and b.has(here) and every spot: Spot {
+    not echoes(a, here, click, spot) or a.has(spot) == b.has(spot)
+  }
+}
+
+proof fn same_paths(a: Passages, b: Passages, here: Spot, click: Click, steps: Int) {
+  require echo_alike(a, b, here, click), steps < click.range / 2
+  decreases steps
+  claim every spot: Spot {
+    is_within(a, here, spot, steps) == is_within(b, here, spot, steps)
+  }
+
+  if steps > 0 {
+    same_paths(a, b, here, click, steps - 1)
+    prove every via: Spot {
+      if is_within(a, here, via, steps - 1) { is_within(a, here, via, click.range / 2 - 1) }
+    } by {
+      within_more(a, here, via, steps - 1, click.range / 2 - 1)
+    }
+  }
+}
+
+proof fn same_echo(a: Passages, b: Passages, here: Spot, click: Click) {
+  require echo_alike(a, b, here, click)
+  claim every spot: Spot { echoes(a, here, click, spot) == echoes(b, here, click, spot) }
+
+  same_paths(a, b, here, click, click.range / 2 - 1)
+}
+
+// A spot at the end of a straight, open line is no further away than the line is long.
+proof fn within_line(passages: Passages, here: Spot, side: Direction, steps: Int) {
+  require passages.has(here), steps >= 0
+  require every done in 1..=steps { is_open_ahead(passages, here, side, done) }
+  decreases steps
+  claim any end in passages {
+    is_ahead(here, side, steps, end) and is_within(passages, here, end, steps)
+  }
+
+  if steps > 0 {
+    within_line(passages, here, side, steps - 1)
+    prove is_open_ahead(passages, here, side, steps)
+  }
+}
+
+// The distance to a wall tells nothing that the echo doesn't.
+proof fn same_line(a: Passages, b: Passages, here: Spot, click: Click, side: Direction, open: Int) {
+  require echo_alike(a, b, here, click), 0 <= open < click.range / 2
+  require every done in 1..=open { is_open_ahead(a, here, side, done) }
+  claim is_open_ahead(a, here, side, open + 1) == is_open_ahead(b, here, side, open + 1)
+
+  within_line(a, here, side, open)
+  prove every end in a {
+    if is_within(a, here, end, open) { is_within(a, here, end, click.range / 2 - 1) }
+  } by {
+    within_more(a, here, end, open, click.range / 2 - 1)
+  }
+
+  prove every spot: Spot {
+    if is_ahead(here, side, open + 1, spot) { echoes(a, here, click, spot) }
+  }
+}
+
+proof fn same_wall(
+  a: Passages,
+  b: Passages,
+  here: Spot,
+  click: Click,
+  side: Direction,
+  wall_a: Size?,
+  wall_b: Size?,
+) {
+  require echo_alike(a, b, here, click)
+  require is_wall_distance(wall_a, a, here, click, side),
+    is_wall_distance(wall_b, b, here, click, side)
+  claim wall_a == wall_b
+
+  spec open = min(wall_a else click.range / 2, wall_b else click.range / 2)
+  if open < click.range / 2 { same_line(a, b, here, click, side, open) }
+}
+
+// What agree_for says of each kind of move.
+proof fn same_flights(a: Game, b: Game, me: Seat, move: Move, flight_a: Flight, flight_b: Flight) {
+  require know_alike(a, b, me), agree_for(a, b, me, move)
+  require move is :fly(route)
+    and follows(flight_a, a.cave.passages, a.birds[me].spot, route)
+    and follows(flight_b, b.cave.passages, a.birds[me].spot, route)
+  claim identical(flight_a, flight_b)
+  claim every spot: Spot {
+    not (flight_a.trail.has(spot) or flight_a.wall == spot) or agree_at(a, b, spot, :clear)
+  }
+
+  prove every spot: Spot {
+    if flight_a.trail.has(spot) or flight_a.wall == spot { would_sense(a, me, move, spot) }
+  }
+
+  if move is :fly(route) {
+    same_flight(a.cave.passages, b.cave.passages, a.birds[me].spot, route, flight_a, flight_b)
+  }
+}
+
+proof fn echoes_agree(a: Game, b: Game, me: Seat, click: Click) {
+  require know_alike(a, b, me), agree_for(a, b, me, :click(click))
+  claim echo_alike(a.cave.passages, b.cave.passages, a.birds[me].spot, click)
+}
+
+proof fn my_games_agree(a: Game, b: Game, next_a: Game, next_b: Game, me: Seat, move: Move) {
+  require know_alike(a, b, me), agree_for(a, b, me, move), a.refusal(me, move) is none
+  require any outcome: Outcome { is_played(a, next_a, me, move, outcome) }
+  require any outcome: Outcome { is_played(b, next_b, me, move, outcome) }
+  claim know_alike_or_end(next_a, next_b, me)
+
+  same_next_turn(a.turns, next_a.turns, next_b.turns)
+  prove every outcome_a: Outcome {
+    every outcome_b: Outcome {
+      if is_played(a, next_a, me, move, outcome_a) and is_played(b, next_b, me, move, outcome_b) {
+        know_alike_or_end(next_a, next_b, me)
+      }
+    }
+  } by {
+    nests_after(a, next_a, me, move, outcome_a, me)
+    nests_after(b, next_b, me, move, outcome_b, me)
+    if move is :fly(_) and outcome_a is :flew(flight_a) and outcome_b is :flew(flight_b) {
+      same_flights(a, b, me, move, flight_a, flight_b)
+    }
+
+    if move is :click(click) {
+      echoes_agree(a, b, me, click)
+      same_echo(a.cave.passages, b.cave.passages, a.birds[me].spot, click)
+    }
+
+    if move is :nest { prove agree_at(a, b, a.birds[me].spot, :clear) }
+    prove every spot: Spot {
+      next_a.birds[me].chart.get(spot) == next_b.birds[me].chart.get(spot)
+    } by {
+      cases move
+    }
+
+    prove next_a.birds[me] == next_b.birds[me]
+  }
+}
+
+proof fn same_report(a: Game, b: Game, me: Seat, move: Move, news_a: News, news_b: News) {
+  require know_alike(a, b, me), agree_for(a, b, me, move), a.refusal(me, move) is none
+  require is_report(news_a, a.cave, a.birds[me].spot, move),
+    is_report(news_b, b.cave, a.birds[me].spot, move)
+  claim news_a == news_b
+
+  if news_a is :flew(flight_a) and news_b is :flew(flight_b) {
+    same_flights(a, b, me, move, flight_a, flight_b)
+  }
+
+  if move is :click(click) and news_a is :clicked(walls_a) and news_b is :clicked(walls_b) {
+    echoes_agree(a, b, me, click)
+    prove every i in 0..4 { walls_a[i] == walls_b[i] } by {
+      same_wall(
+        a.cave.passages,
+        b.cave.passages,
+        a.birds[me].spot,
+        click,
+        Direction.all[i],
+        walls_a[i].1,
+        walls_b[i].1,
+      )
+    }
+  }
+
+  if move is :nest { prove agree_at(a, b, a.birds[me].spot, :clear) }
+}
+
+proof fn same_own_news(
+  a: Game,
+  b: Game,
+  next_a: Game,
+  next_b: Game,
+  me: Seat,
+  move: Move,
+  news_a: [News],
+  news_b: [News],
+) {
+  require know_alike(a, b, me), know_alike(next_a, next_b, me)
+  require agree_for(a, b, me, move), a.refusal(me, move) is none
+  require is_move_news(news_a, a, next_a, me, move, me),
+    is_move_news(news_b, b, next_b, me, move, me)
+  claim news_a == news_b
+
+  same_report(a, b, me, move, news_a[0], news_b[0])
+  same_chart_news(news_a[1], news_b[1], next_a.birds[me], next_b.birds[me])
+}
