@@ -30,22 +30,21 @@ pub type Game {
   // No bird is ever inside rock, and no chart lies.
   claim every bird in @birds { fits_cave(bird, @cave, @nests) }
 
-pub fn Game.new(take cave: Cave, flock_size: FlockSize, rounds: Rounds) -> Game {
-  // Every bird starts at the entrance, and knows of no other spot.
-  claim every bird in result.birds {
-    bird.spot == cave.entrance and every spot: Spot {
-      bird.chart.get(spot)
-        == if spot == bird.spot { some(mark_for(cave, result.nests, spot, :clear)) } else { none }
+// Nobody has had a turn, and every bird is at the entrance and knows of no other spot.
+pub spec fn Game.is_at_dusk(self) -> Bool {
+  @nests.is_empty()
+    and (every seat, is_present in @turns.is_present { is_present and @turns.had(seat) == 0 })
+    and every bird in @birds {
+      bird.spot == @cave.entrance and every spot: Spot {
+        bird.chart.get(spot)
+          == if spot == bird.spot { some(mark_for(@cave, @nests, spot, :clear)) } else { none }
+      }
     }
-  }
+}
 
-  claim identical(result.cave, cave) and result.nests.is_empty()
-
-  // Nobody has had a turn yet.
+pub fn Game.new(take cave: Cave, flock_size: FlockSize, rounds: Rounds) -> Game {
+  claim result.is_at_dusk() and identical(result.cave, cave)
   claim result.turns.last_round == rounds and result.birds.size == flock_size
-  claim every seat, is_present in result.turns.is_present {
-    is_present and result.turns.had(seat) == 0
-  }
 
   var bird = Bird { spot: cave.entrance, chart: Chart() }
   bird.touch_ground(cave, Nests())

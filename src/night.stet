@@ -57,12 +57,11 @@ pub fn Night.new(
   rounds: Rounds,
   now: MonotonicTime,
 ) -> Night {
+  claim result.game.is_at_dusk() and identical(result.game.cave, cave)
+  claim result.missed_turns == List.filled(players.size, 0)
   claim result.players == players and result.game.turns.last_round == rounds
   claim every seat, news in result.unsent {
-    result.game.turns.had(seat) == 0
-      and news.size == 2
-      and news[0] is :dusk
-      and is_turn_news(news[1], result.game, seat)
+    news.size == 2 and news[0] is :dusk and is_turn_news(news[1], result.game, seat)
   }
 
   var night = Night {

@@ -7,17 +7,19 @@ part proofs/privacy
 
 import ./bird { Bird }
 import ./cave { Cave, Worth }
-import ./chart { Chart, Clarity, Seat, mark_for }
+import ./chart { Chart, Clarity, Nests, Seat, mark_for }
 import ./flight { Flight, follows }
 import ./game { Game, Move, Outcome, are_walls, clarity_of, is_played }
 import ./grid { Direction, Spot, are_neighbors, is_ahead }
-import ./news { News, is_heard, is_move_news, is_report, is_turn_news }
-import ./night { Night, then_turn }
+import ./narration { narrate }
+import ./news { News, Setting, is_heard, is_move_news, is_report, is_turn_news }
+import ./night { Message, Night, message_of, then_turn }
 import ./paths { Passages, is_within, within_more }
-import ./player { PlayerId }
+import ./picture { draw_chart, same_picture }
+import ./player { Player, PlayerId }
 import ./score { Score, is_earned, nests_worth }
 import ./sound { Click, arrives_from, echoes, is_in_scrap, is_open_ahead, is_wall_distance }
-import ./turns { Turns, one_turn_passed }
+import ./turns { Rounds, Turns, one_bird_left, one_turn_passed }
 
 // All that I may know of a game: whose turn it is, where the entrance is, my own spot and chart,
 // and what my own nests are worth.
@@ -41,6 +43,55 @@ pub spec fn look_alike(a: Night, b: Night, me: Seat) -> Bool {
 // Dawn shows the whole cave, so then two nights need only agree that it has come.
 pub spec fn look_alike_or_end(a: Night, b: Night, me: Seat) -> Bool {
   look_alike(a, b, me) or (a.game.turns.current is none and b.game.turns.current is none)
+}
+
+// Nights that look alike send me the same message, word for word.
+pub fn i_read(a: Night, b: Night, me: Seat) -> ProofOnly<Bool> {
+  claim result
+
+  message_a = message_of(a.players[me].id, a.unsent[me], a.setting())
+  message_b = message_of(b.players[me].id, b.unsent[me], b.setting())
+  prove if look_alike(a, b, me) { message_a == message_b } by {
+    prove identical(a.setting(), b.setting())
+    same_message(a.players[me].id, a.unsent[me], b.unsent[me], a.setting())
+  }
+
+  proof_only(not look_alike(a, b, me) or message_a == message_b)
+}
+
+// Sending the messages changes nothing else.
+pub fn messages_go_out(edit a: Night, edit b: Night, me: Seat) -> ProofOnly<Bool> {
+  claim result
+
+  spec is_case = look_alike(a, b, me)
+  _ = a.take_messages()
+  _ = b.take_messages()
+  proof_only(not is_case or look_alike(a, b, me))
+}
+
+// At dusk, any two caves look alike if they have the same entrance, and it isn't a ledge.
+pub fn dusk_falls(
+  cave_a: Cave,
+  cave_b: Cave,
+  players: List<Player>,
+  rounds: Rounds,
+  me: Seat,
+  now: MonotonicTime,
+) -> ProofOnly<Bool> {
+  claim result
+
+  entrance = cave_a.entrance
+  is_case = me < players.size
+    and cave_b.entrance == entrance
+    and not cave_a.ledges.has(entrance)
+    and not cave_b.ledges.has(entrance)
+  (a, b) = (Night(cave_a, players, rounds, now), Night(cave_b, players, rounds, now))
+  prove if is_case { look_alike(a, b, me) } by {
+    same_dusk(a.game, b.game, me)
+    same_turn_news(a.game, b.game, me, a.unsent[me][1], b.unsent[me][1])
+  }
+
+  proof_only(not is_case or look_alike(a, b, me))
 }
 
 // Whether the spot would be charted the same in both games.
@@ -191,4 +242,111 @@ pub fn i_move(
   }
 
   proof_only(not is_case or look_alike_or_end(a, b, me))
+}
+
+// I can't tell that a rival tried a move and was refused, even if it was in just one of the nights.
+pub fn rival_is_refused(
+  edit a: Night,
+  b: Night,
+  me: Seat,
+  id: PlayerId,
+  move: Move,
+  now: MonotonicTime,
+) -> ProofOnly<Bool> {
+  claim result
+
+  rival = a.seat_of(id)
+  spec is_case = look_alike(a, b, me) and rival != me and a.game.refusal(rival, move) is not none
+  a.play(id, move, now)
+  proof_only(not is_case or look_alike(a, b, me))
+}
+
+// Nor can I tell that a rival looked at a chart.
+pub fn rival_looks(edit a: Night, b: Night, me: Seat, id: PlayerId) -> ProofOnly<Bool> {
+  claim result
+
+  rival = a.seat_of(id)
+  spec is_case = look_alike(a, b, me) and rival != me
+  a.show_chart(id)
+  proof_only(not is_case or look_alike(a, b, me))
+}
+
+// Looking at my chart tells me nothing new.
+pub fn i_look(edit a: Night, edit b: Night, id: PlayerId) -> ProofOnly<Bool> {
+  claim result
+
+  me = a.seat_of(id)
+  spec (old_a, old_b) = (a, b)
+  a.show_chart(id)
+  b.show_chart(id)
+  prove if look_alike(old_a, old_b, me) { look_alike(a, b, me) } by {
+    prove old_b.seat_of(id) == me
+    if a.game.turns.is_present[me] {
+      spec (new_a, new_b) =
+        (a.unsent[me][old_a.unsent[me].size..], b.unsent[me][old_b.unsent[me].size..])
+      same_chart_news(new_a[0], new_b[0], a.game.birds[me], b.game.birds[me])
+      prove new_a == new_b
+      prove identical(a.unsent[me], old_a.unsent[me] + new_a)
+      prove identical(b.unsent[me], old_b.unsent[me] + new_b)
+    }
+  }
+
+  proof_only(not look_alike(old_a, old_b, me) or look_alike(a, b, me))
+}
+
+// A player who leaves gives nothing else away.
+pub fn player_leaves(
+  edit a: Night,
+  edit b: Night,
+  me: Seat,
+  id: PlayerId,
+  now: MonotonicTime,
+) -> ProofOnly<Bool> {
+  claim result
+
+  leaver = a.seat_of(id)
+  spec (old_a, old_b) = (a, b)
+  a.leave(id, now)
+  b.leave(id, now)
+  prove if look_alike(old_a, old_b, me) { look_alike_or_end(a, b, me) } by {
+    prove old_b.seat_of(id) == leaver
+    same_turn_after_leaving(old_a.game.turns, a.game.turns, b.game.turns, leaver)
+    prove know_alike_or_end(a.game, b.game, me)
+    if old_a.game.turns.current == leaver {
+      still_alike(old_a, old_b, a, b, me)
+    } else {
+      told_alike(old_a, old_b, a, b, me, [:left(leaver)])
+    }
+  }
+
+  proof_only(not look_alike(old_a, old_b, me) or look_alike_or_end(a, b, me))
+}
+
+// Nor does one who runs out of time.
+pub fn time_runs_out(
+  edit a: Night,
+  edit b: Night,
+  me: Seat,
+  now: MonotonicTime,
+) -> ProofOnly<Bool> {
+  claim result
+
+  spec (old_a, old_b) = (a, b)
+  a.time_out(now)
+  b.time_out(now)
+  prove if look_alike(old_a, old_b, me) { look_alike_or_end(a, b, me) } by {
+    if old_a.game.turns.current is some(late) {
+      spec is_dropped = old_a.missed_turns[late] + 1 == 3
+      if is_dropped {
+        same_turn_after_leaving(old_a.game.turns, a.game.turns, b.game.turns, late)
+      } else {
+        same_next_turn(old_a.game.turns, a.game.turns, b.game.turns)
+      }
+
+      prove know_alike_or_end(a.game, b.game, me)
+      if not (is_dropped and late == me) { still_alike(old_a, old_b, a, b, me) }
+    }
+  }
+
+  proof_only(not look_alike(old_a, old_b, me) or look_alike_or_end(a, b, me))
 }

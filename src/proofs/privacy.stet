@@ -398,3 +398,51 @@ proof fn same_own_news(
   same_report(a, b, me, move, news_a[0], news_b[0])
   same_chart_news(news_a[1], news_b[1], next_a.birds[me], next_b.birds[me])
 }
+
+proof fn same_turn_after_leaving(before: Turns, a: Turns, b: Turns, leaver: Seat) {
+  require one_bird_left(before, a, leaver), one_bird_left(before, b, leaver)
+  claim if a.current is none { b.current is none } else { a == b }
+}
+
+proof fn same_dusk(a: Game, b: Game, me: Seat) {
+  require a.is_at_dusk(), b.is_at_dusk(), me < a.birds.size == b.birds.size
+  require a.turns.last_round == b.turns.last_round, a.cave.entrance == b.cave.entrance
+  require not a.cave.ledges.has(a.cave.entrance), not b.cave.ledges.has(b.cave.entrance)
+  claim know_alike(a, b, me) and a.turns.current is not none
+
+  prove a.turns.is_present[0]
+    and b.turns.is_present[0]
+    and a.turns.had(0) == 0
+    and b.turns.had(0) == 0
+  prove a.turns == b.turns
+  prove every spot: Spot { a.birds[me].chart.get(spot) == b.birds[me].chart.get(spot) }
+}
+
+proof fn same_words(a: News, b: News, setting: Setting) {
+  require a == b
+  claim if narrate(a, setting) returns text_a and narrate(b, setting) returns text_b {
+    text_a == text_b
+  }
+
+  if a is :chart(bird_a) and b is :chart(bird_b) {
+    same_picture(bird_a, bird_b, setting.entrance)
+  } else {
+    prove identical(a, b)
+  }
+}
+
+proof fn same_message(to: PlayerId, a: [News], b: [News], setting: Setting) {
+  require a == b
+  claim if message_of(to, a, setting) returns message_a
+      and message_of(to, b, setting) returns message_b {
+    message_a == message_b
+  }
+
+  prove every i in 0..a.size {
+    if narrate(a[i], setting) returns text_a and narrate(b[i], setting) returns text_b {
+      text_a == text_b
+    }
+  } by {
+    same_words(a[i], b[i], setting)
+  }
+}
