@@ -78,7 +78,7 @@ pub spec fn are_walls(walls: [(Direction, Size?)], cave: Cave, from: Spot, click
 }
 
 // Whether the bird at `seat` hears or touches the spot, when the one at `mover` makes this move.
-pub spec fn senses(
+spec fn senses(
   game: Game,
   mover: Seat,
   move: Move,

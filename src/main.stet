@@ -4,7 +4,6 @@ import cli
 import net
 import tasks
 import server/listener
-import ./privacy
 import ./roost { Shared }
 import ./talk
 import ./turns { Rounds }

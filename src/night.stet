@@ -1,15 +1,23 @@
-// One game and the people who play it. This decides who is told what.
+// One game and the people who play it. This decides who is told what. Its game is private, so other
+// modules can only pass on its messages.
+part privacy, proofs/privacy
+
 import ./bird { Bird }
-import ./cave { Cave }
-import ./chart { Seat }
-import ./game { Game, Move, Outcome, is_played }
+import ./cave { Cave, Worth }
+import ./chart { Chart, Clarity, Seat, mark_for }
+import ./flight { Flight, follows }
+import ./game { Game, Move, Outcome, clarity_of, is_played }
+import ./grid { Direction, Spot, is_ahead }
 import ./narration { narrate }
-import ./news { News, Setting, is_move_news, is_turn_news }
-import ./picture { draw_whole_cave }
+import ./news { News, Setting, is_heard, is_move_news, is_report, is_turn_news }
+import ./paths { Passages, is_within, within_more }
+import ./picture { draw_whole_cave, same_picture }
 import ./player { Player, PlayerId }
-import ./score { score_of, standings }
-import ./sound { Bearing, Click }
-import ./turns { Rounds, one_bird_left, one_turn_passed }
+import ./score { nests_worth, score_of, standings }
+import ./sound {
+  Bearing, Click, arrives_from, echoes, is_in_scrap, is_open_ahead, is_wall_distance,
+}
+import ./turns { Rounds, Turns, one_bird_left, one_turn_passed }
 
 // A player who misses this many turns in a row is taken out of the game.
 const max_missed_turns = 3
@@ -18,22 +26,17 @@ const max_missed_turns = 3
 pub data Message { to: PlayerId, text: Text, is_last: Bool }
 
 pub type Night {
-  pub readonly game: Game,
-  pub readonly players: List<Player>,
-  pub readonly missed_turns: List<Size>,  // for each seat, since its last move
-  pub readonly turn_began: MonotonicTime,
-  pub readonly unsent: List<List<News>>,  // for each seat
+  game: Game,
+  players: List<Player>,
+  missed_turns: List<Size>,  // for each seat, since its last move
+  turn_began: MonotonicTime,
+  unsent: List<List<News>>,  // for each seat
 }
   claim @game.birds.size == @players.size == @missed_turns.size == @unsent.size
 
 // Whether the player has been told news that passes the test, on top of what was unsent before. A
 // player who has left is told nothing.
-pub spec fn Night.has_told_seat(
-  self,
-  before: Night,
-  seat: Seat,
-  is_owed: fn([News]) -> Bool,
-) -> Bool {
+spec fn Night.has_told_seat(self, before: Night, seat: Seat, is_owed: fn([News]) -> Bool) -> Bool {
   (earlier, now) = (before.unsent[seat], @unsent[seat])
   if not @game.turns.is_present[seat] { return identical(now, earlier) }
   earlier.size <= now.size
@@ -47,7 +50,7 @@ spec fn Night.has_told(self, before: Night, is_owed: fn([News], Seat) -> Bool) -
 }
 
 // Whether all but the last piece of news pass the test, and the last announces the turn.
-pub spec fn then_turn(news: [News], game: Game, seat: Seat, is_owed: fn([News]) -> Bool) -> Bool {
+spec fn then_turn(news: [News], game: Game, seat: Seat, is_owed: fn([News]) -> Bool) -> Bool {
   news.size > 0 and is_owed(news[..news.size - 1]) and is_turn_news(news[news.size - 1], game, seat)
 }
 
@@ -103,7 +106,7 @@ pub fn Night.take_messages(edit self) -> List<Message> {
   messages
 }
 
-pub fn message_of(to: PlayerId, news: [News], setting: Setting) -> Message {
+fn message_of(to: PlayerId, news: [News], setting: Setting) -> Message {
   text = news.map(item => narrate(item, setting)).join("")
   Message { to, text, is_last: news.any(item => item.is_last()) }
 }
@@ -291,12 +294,12 @@ fn Night.open_turn(edit self, now: MonotonicTime) {
   }
 }
 
-pub fn Night.setting(self) -> Setting {
+fn Night.setting(self) -> Setting {
   names = @players.map(each => Text(each.name))
   Setting { names, entrance: @game.cave.entrance, last_round: @game.turns.last_round }
 }
 
-pub fn Night.seat_of(self, id: PlayerId) -> Seat {
+fn Night.seat_of(self, id: PlayerId) -> Seat {
   claim result < @players.size and @players[result].id == id
 
   @players.find_where(each => each.id == id) else panic("the player isn't in this night")

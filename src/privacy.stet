@@ -3,23 +3,7 @@
 // Each proof takes two nights that look alike to one player, `me`, though their caves and their
 // other birds may differ in any way. It has something happen in both, and shows that they still
 // look alike, news included. Nothing calls this code.
-part proofs/privacy
-
-import ./bird { Bird }
-import ./cave { Cave, Worth }
-import ./chart { Chart, Clarity, Nests, Seat, mark_for }
-import ./flight { Flight, follows }
-import ./game { Game, Move, Outcome, are_walls, clarity_of, is_played }
-import ./grid { Direction, Spot, are_neighbors, is_ahead }
-import ./narration { narrate }
-import ./news { News, Setting, is_heard, is_move_news, is_report, is_turn_news }
-import ./night { Message, Night, message_of, then_turn }
-import ./paths { Passages, is_within, within_more }
-import ./picture { draw_chart, same_picture }
-import ./player { Player, PlayerId }
-import ./score { Score, is_earned, nests_worth }
-import ./sound { Click, arrives_from, echoes, is_in_scrap, is_open_ahead, is_wall_distance }
-import ./turns { Rounds, Turns, one_bird_left, one_turn_passed }
+part of night
 
 // All that I may know of a game: whose turn it is, where the entrance is, my own spot and chart,
 // and what my own nests are worth.
@@ -32,7 +16,7 @@ spec fn know_alike(a: Game, b: Game, me: Seat) -> Bool {
 }
 
 // Who plays and who has run out of time are no secret either.
-pub spec fn look_alike(a: Night, b: Night, me: Seat) -> Bool {
+spec fn look_alike(a: Night, b: Night, me: Seat) -> Bool {
   a.game.turns.current is not none
     and know_alike(a.game, b.game, me)
     and a.players == b.players
@@ -41,7 +25,7 @@ pub spec fn look_alike(a: Night, b: Night, me: Seat) -> Bool {
 }
 
 // Dawn shows the whole cave, so then two nights need only agree that it has come.
-pub spec fn look_alike_or_end(a: Night, b: Night, me: Seat) -> Bool {
+spec fn look_alike_or_end(a: Night, b: Night, me: Seat) -> Bool {
   look_alike(a, b, me) or (a.game.turns.current is none and b.game.turns.current is none)
 }
 
@@ -119,14 +103,7 @@ spec fn nests_under_me(game: Game, rival: Seat, move: Move, me: Seat) -> Bool {
 
 // Whether I hear and feel the same of the rival's two moves. That's so of any two that I can't
 // hear, wherever they're made, unless just one is a nest on the ledge that I'm on.
-pub spec fn seem_alike(
-  a: Game,
-  b: Game,
-  me: Seat,
-  rival: Seat,
-  move_a: Move,
-  move_b: Move,
-) -> Bool {
+spec fn seem_alike(a: Game, b: Game, me: Seat, rival: Seat, move_a: Move, move_b: Move) -> Bool {
   if is_heard(a, rival, move_a, me) and move_a is :click(click) {
     move_b == move_a and is_heard(b, rival, move_b, me) and sounds_alike(a, b, me, rival, click)
   } else {
@@ -195,7 +172,7 @@ spec fn would_sense(game: Game, me: Seat, move: Move, spot: Spot) -> Bool {
 }
 
 // Whether the caves differ only where my move wouldn't reach, or in what a faint echo leaves out.
-pub spec fn agree_for(a: Game, b: Game, me: Seat, move: Move) -> Bool {
+spec fn agree_for(a: Game, b: Game, me: Seat, move: Move) -> Bool {
   every spot: Spot {
     not would_sense(a, me, move, spot) or agree_at(a, b, spot, clarity_of(move, true))
   }

@@ -1,5 +1,5 @@
 // The lemmas behind privacy.stet.
-part of privacy
+part of night
 
 spec fn know_alike_or_end(a: Game, b: Game, me: Seat) -> Bool {
   if a.turns.current is none { b.turns.current is none } else { know_alike(a, b, me) }
