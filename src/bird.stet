@@ -1,6 +1,6 @@
 // A bird, and how what it hears and touches gets onto its chart.
 import ./cave { Cave }
-import ./chart { Chart, Clarity, Nests, Seat, has_charted, is_truthful, note }
+import ./chart { Chart, Clarity, Nests, Seat, gains_only_outline, has_charted, is_truthful, note }
 import ./flight { Flight, Route, fly }
 import ./grid { Spot }
 import ./paths { is_within }
@@ -93,6 +93,7 @@ pub spec fn has_heard(
     } else {
       true
     })
+    and (is_caller or gains_only_outline(before.chart, after.chart))
     and has_charted(
       before.chart,
       after.chart,

@@ -29,6 +29,8 @@ pub fn Cave.new(take passages: Passages, entrance: Spot, take ledges: Map<Spot, 
 
 // The same seed always gives the same cave.
 pub fn generate(seed: Int) -> Cave {
+  claim not result.ledges.has(result.entrance)
+
   var rng = random.new(seed)
   digging.Dig { passages, entrance } = digging.dig(edit rng)
   ledges = pick_ledges(edit rng, distances(passages, entrance, passages.size))
@@ -37,7 +39,7 @@ pub fn generate(seed: Int) -> Cave {
 
 // `depths` has each spot that can be reached, and how far it is from the entrance.
 fn pick_ledges(edit rng: Rng, depths: Map<Spot, Size>) -> Map<Spot, Worth> {
-  claim every spot, _ in result { depths.has(spot) }
+  claim every spot, _ in result { depths.get(spot) is some(depth) and depth > 0 }
 
   deepest = depths.values().max() else panic("the entrance can always be reached")
   var sites = depths.keys(), ledges = Map<Spot, Worth>()

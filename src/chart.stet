@@ -64,6 +64,11 @@ pub spec fn has_charted(
   }
 }
 
+// Whether every mark that's new or changed is just a passage, or a ledge of unknown worth.
+pub spec fn gains_only_outline(before: Chart, after: Chart) -> Bool {
+  every spot, mark in after { mark is :passage | :faint_ledge or before.get(spot) == mark }
+}
+
 pub fn note(edit chart: Chart, cave: Cave, nests: Nests, spots: Set<Spot>, clarity: Clarity) {
   claim has_charted(old chart, chart, cave, nests, clarity, spot => spots.has(spot))
   claim if is_truthful(old chart, cave, nests) { is_truthful(chart, cave, nests) }

@@ -1,7 +1,7 @@
 // The rules of one night in the cave.
 import ./bird { Bird, click_clarity, fits_cave, hears, notice_nest, spread_click }
 import ./cave { Cave, Worth }
-import ./chart { Chart, Clarity, Nests, Seat, has_charted, mark_for }
+import ./chart { Chart, Clarity, Nests, Seat, gains_only_outline, has_charted, mark_for }
 import ./flight { Flight, Route, follows }
 import ./grid { Direction, Spot }
 import ./paths { is_within }
@@ -29,6 +29,10 @@ pub type Game {
   claim every spot, _ in @nests { @cave.ledges.has(spot) }
   // No bird is ever inside rock, and no chart lies.
   claim every bird in @birds { fits_cave(bird, @cave, @nests) }
+  // A bird's mark for its own spot is up to date, so a ledge that it's told is free really is.
+  claim every bird in @birds {
+    bird.chart.get(bird.spot) == mark_for(@cave, @nests, bird.spot, :clear)
+  }
 
 // Nobody has had a turn, and every bird is at the entrance and knows of no other spot.
 pub spec fn Game.is_at_dusk(self) -> Bool {
@@ -175,9 +179,7 @@ pub fn Game.play(edit self, mover: Seat, move: Move) -> Outcome {
   // My click never tells a rival what a ledge is worth, or who has nested there.
   claim if move is :click(_) {
     every seat, bird in @birds {
-      seat == mover or every spot, mark in bird.chart {
-        mark is :passage | :faint_ledge or (old @birds)[seat].chart.get(spot) == mark
-      }
+      seat == mover or gains_only_outline((old @birds)[seat].chart, bird.chart)
     }
   }
 
