@@ -197,3 +197,60 @@ test "a player who floods the server and reads nothing doesn't hold up a rival" 
     expect receive("ann").contains("Round 2 of 4. Your turn")
   })
 }
+
+test "a player who keeps typing, but never makes a move, still runs out of time" with scenarios {
+  with_server(() => {
+    begin_night(["ann", "bo"])
+    dusk = checkpoint()
+    for _ in 0..6 {
+      expect send("ann", "nest\nchart\nfly e7\nhelp\nstart\n").starts_with("There's no ledge here.")
+      expect receive("bo") == ""
+      wait(9s)
+    }
+
+    expect receive("bo") == "Round 1 of 4. Your turn, with a score of 0.\n"
+    elapsed_ms = checkpoint().at - dusk.at
+    expect elapsed_ms <= 61_000
+  })
+}
+
+test "a night in which nobody moves still ends, and closes every connection" with scenarios {
+  with_server(() => {
+    names = ["ann", "bo", "cy", "di"]
+    begin_night(names)
+    wait(13m)
+    for name in names {
+      reply = write_bytes(name, "", 1s)
+      expect reply.bytes().ends_with("You've missed 3 turns in a row. Goodbye.\n")
+        and reply.is_closed()
+    }
+  })
+}
+
+// Ann flies 11 steps from the entrance and types `secret`. Bo follows for 6, and Cy stays behind.
+// Returns all that Bo and Cy read after dusk.
+fn read_by_rivals(night: Str, secret: Str) -> (Text, Text) {
+  (ann, bo, cy) = ("{night} ann", "{night} bo", "{night} cy")
+  _ = send(ann, "ann\n")
+  _ = send(bo, "bo\n")
+  _ = send(cy, "cy\nstart\n")
+  _ = receive(bo)
+  var to_bo = "", to_cy = ""
+  for (by_ann, by_bo) in [("fly e s e4", "fly e s e4"), ("fly e5", "rest"), (secret, "rest")] {
+    _ = send(ann, "{by_ann}\n")
+    to_bo.add(send(bo, "{by_bo}\n"))
+    to_cy.add(send(cy, "rest\n"))
+  }
+
+  (to_bo, to_cy)
+}
+
+test "of two rivals, only the one in range can tell my click from a nest or a rest" with scenarios {
+  with_server(() => {
+    (bo_after_rest, cy_after_rest) = read_by_rivals("first", "rest")
+    (bo_after_click, cy_after_click) = read_by_rivals("second", "soft")
+    expect bo_after_click.contains("You hear ann's soft click, from the east.\n")
+    expect cy_after_click == cy_after_rest and cy_after_rest.count("You rest.") == 3
+    expect read_by_rivals("third", "chart\nfly e7\nnest") == (bo_after_rest, cy_after_rest)
+  })
+}
