@@ -1,6 +1,7 @@
 // Small caves for tests, drawn by hand.
 import ./cave { Cave, Worth }
 import ./grid { Spot }
+import ./referee { steps_from }
 
 // `E` is the entrance, `.` is a passage, a digit is a ledge, and anything else is rock.
 pub fn draw_cave(rows: [Str]) -> Cave {
@@ -14,7 +15,11 @@ pub fn draw_cave(rows: [Str]) -> Cave {
     }
   }
 
-  Cave(passages, entrance else panic("the drawing has no entrance"), ledges)
+  // Nothing tests a `proved require`, so a bad drawing would make a Cave that breaks its claims.
+  start = entrance else panic("the drawing has no entrance")
+  reachable = steps_from(passages, start)
+  if not ledges.all((spot, _) => reachable.has(spot)) { panic("a ledge can't be reached") }
+  Cave(passages, start, ledges)
 }
 
 pub fn at(x: Int, y: Int) -> Spot { Spot { x, y } }

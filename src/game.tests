@@ -11,7 +11,7 @@ fn Game.make(edit self, seat: Seat, move: Move) -> Outcome {
 fn east(steps: Int) -> Move { :fly(List.filled(steps, Direction.east)) }
 
 test "a flight charts what it touches, and tells a rival nothing" {
-  var game = new_game(["E.5#9"])
+  var game = new_game(["E.5#9", "##..."])
   _ = game.play(0, east(4))
   expect game.birds[0].spot == at(2, 0)
   expect game.birds[0].chart.values() == [:passage, :passage, :ledge(5), :rock]
