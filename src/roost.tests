@@ -115,3 +115,18 @@ test "the refereed nights reach every kind of news" {
   ].filter(words => not read.contains(words))
   expect missing == []
 }
+
+// Dawn shows the cave, so one that came again would be no secret.
+test "without a seed, each night has a new cave" {
+  var state = Roost { settings: Settings { rounds: 1, turn_time: 0s, seed: none } }
+  var tx = Tx.for_test(), dawns = Set<Text>()
+  for _ in 0..3 {
+    players = ["ann", "bo"].map(name => state.join(edit tx, name) else panic("the name is free"))
+    state.start(edit tx, players[0])
+    for player in players { state.play(edit tx, player, :rest) }
+    text = state.take_outbox(players[0]).text
+    dawns.add(text.cut_text("Dawn.").1 else panic("dawn didn't come"))
+  }
+
+  expect dawns.size == 3
+}
