@@ -6,15 +6,17 @@ SPEC.md is a short brief, so these were decided here. The owner may want them ot
 - May a bird learn the cave once the game is over? It's taken that it may: the whole cave is shown at dawn, apart from any chart.
 - May a player who loses the connection come back? Not to the same night, since there are no accounts to tell who they are.
 - Should the order of turns be evened out? It's the order of arrival, so the earlier seat wins a dead heat for a ledge. Among identical bots, the first of five seats averaged 12 points and the last 7.5.
+- Should the time that a turn takes be hidden? It isn't: the next turn is announced at once, so a rival out of range can tell a quick move from a slow one or a time-out. Hiding it would make every turn last its full limit.
 
 ## Rules that must always hold
 1. Sound never passes through rock. I hear a click when the shortest open path to me is within its range, and at no other time.
 2. My chart holds nothing that I haven't heard or touched, and it never lies about the cave.
 3. Every ledge can be reached from the entrance.
-4. A rival who can't hear me learns nothing of where I am or what I did, except by finding my nests.
+4. A rival who can't hear me learns nothing of where I am or what I did, except by finding my nests. Everyone is told when my turn ends, and if I leave.
 5. Nobody moves out of turn or flies through rock, and a move that's refused costs me nothing.
 6. Nobody takes my nest, and the nests decide the score at dawn.
 7. Dawn always comes: a rival who goes silent or leaves can't hold up the night.
+8. If I stay, I get exactly one turn in each round.
 
 ## Other rules
 - A name is 1 to 16 ASCII letters or digits, and is unique among those who are waiting, whatever its case. A first line that isn't a name ends the connection, and so does a minute's silence before giving one.

@@ -53,26 +53,59 @@ With `--seed 3`, the first player's `soft` gives this:
 
 ## What's proved
 
-- A rival hears a click exactly when there's a path to it through open passages, no longer than the
-  click's range.
-- A chart starts with only the entrance, and changes only at spots that its owner touches, or hears
-  within a click's range. Every mark on it is true, though a ledge may since have been taken.
+The cave and its sounds:
+
 - Every ledge of every cave that's dug is reachable from the entrance.
+- A rival hears a click exactly when there's a path to it through open passages, no longer than the
+  click's range. Its bearing is the sides that the shortest paths come from. Its scrap is exactly
+  the last 4 steps of those paths and the ledges described above, and never gives a worth or a nest.
+- A caller's distances to the walls are true.
+- A chart starts with only the entrance. A move charts every spot that the owner touches or hears,
+  and changes no other. No mark is rubbed out or fades to `?`. Every mark is true, though a ledge
+  may since have been taken, unless it's the one that you're on.
+
+Moves, turns and scores:
+
 - A bird moves only by its own flight, which follows its route until the first rock.
-- A move is refused only out of turn, or for a nest that isn't on a free ledge. A refused move
-  changes nothing in the game.
+- A move is refused only out of turn, or for a nest that isn't on a free ledge. A refused move, or a
+  look at your chart, changes nothing in the game and buys no time, and no rival is told of it.
 - No move removes a nest or changes its owner, and a nest is only added where its builder is.
-- Every move brings dawn closer, and the turn never belongs to a bird that has left.
+- Each bird that stays gets exactly one turn in each round, in the order of the seats, whoever
+  leaves or runs out of time. Every move and time-out brings dawn closer, and the turn never belongs
+  to a bird that has left.
+- A score is its bird's three best nests. The standings list every bird once, best first. The
+  winners are the birds with the top score, unless nobody nested.
 
-Those proofs are about the game's state, in src/game.stet and the modules below it, for calls that
-return. These are only tested:
+What a player is sent:
 
-- what each player is sent, including that a distant rival reads nothing of your moves
-- bearings, distances to walls, which spots make up a scrap, and that a faint sound hides a worth
-- scores, reading commands, gathering flocks, time limits and disconnections
+- After a move, the mover gets a true report and its own chart. A rival who heard it gets a bearing,
+  and its own chart if that changed. Each player who's present is then told whose turn it is, or
+  that it's dawn, and nothing else.
+- Until dawn, what you read depends only on what you hear and touch, your own nests, the names,
+  whose turn it is, and who leaves or runs out of time. src/privacy.stet shows this for any flock,
+  an event at a time, from dusk in any two caves with their entrance at the same spot. Two nights
+  that have looked alike to you still do, word for word:
+  - after any moves by a rival that you don't hear, unless just one builds on the ledge that you're
+    on
+  - after clicks that give you the same bearing and scrap, wherever they were made
+  - after your own move or its refusal, if the caves differ only where it doesn't reach, or in the
+    worths and nests that a loud click leaves out
+  - after anyone looks at a chart, leaves or runs out of time, or a rival's move is refused
 
-src/main.tests runs the server on a simulated network. In test/flocks.py, bots play forty nights at
-once against the built server, and check their charts and scores against the cave at dawn.
+The proofs cover src/night.stet and the modules below it, and end at the messages that it hands
+over. They're about calls that return, so they don't rule out a panic. They say nothing of timing,
+and you can see how long a rival takes over a turn. These are only tested:
+
+- that each message reaches its own player's connection, and that nights are kept apart
+- that the words and pictures say what was decided, including the cave and the verdict at dawn
+- that the ranges are 10 and 22, that a cave has enough ledges, and that each night gets a new one
+- that a late turn is ended when its time is up, so that dawn does come
+- reading commands, gathering flocks and disconnections
+
+src/roost.tests compares every word of four nights at once with a plain referee, src/referee.tests.
+src/privacy.tests plays whole nights of three to five birds twice, changing what one of them can't
+know. src/main.tests runs the server on a simulated network. In test/flocks.py, bots play forty
+nights at once against the built server, and check their charts and scores against the cave at dawn.
 
 ## The code
 
@@ -81,5 +114,7 @@ once against the built server, and check their charts and scores against the cav
 | grid, paths, digging, cave | the cave, and shortest paths through it |
 | sound, flight, chart, bird | what a bird hears, touches and knows |
 | turns, game, score | the rules |
-| command, picture, narration, player, night | what players type, and who is told what |
+| news, night | who is told what |
+| privacy, proofs/privacy | the proof that nobody is told more, and its lemmas |
+| command, picture, narration, player | what players type, and the words and pictures that they read |
 | roost, talk, main | the shared state, the connections and the options |
