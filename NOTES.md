@@ -12,7 +12,7 @@ SPEC.md is a short brief, so these were decided here. The owner may want them ot
 1. Sound never passes through rock. I hear a click when the shortest open path to me is within its range, and at no other time.
 2. My chart holds nothing that I haven't heard or touched, and it never lies about the cave.
 3. Every ledge can be reached from the entrance.
-4. A rival who can't hear me learns nothing of where I am or what I did, except by finding my nests. Everyone is told when my turn ends, and if I leave.
+4. A rival who can't hear me learns nothing of where I am or what I did, except by finding my nests.
 5. Nobody moves out of turn or flies through rock, and a move that's refused costs me nothing.
 6. Nobody takes my nest, and the nests decide the score at dawn.
 7. Dawn always comes: a rival who goes silent or leaves can't hold up the night.
@@ -27,6 +27,7 @@ SPEC.md is a short brief, so these were decided here. The owner may want them ot
 - A bird may build any number of nests. Those beyond its best three only keep rivals off.
 - Birds that tie share the win. If nobody nested, nobody wins.
 - A player who runs out of time rests, up to a second after the limit. The third miss in a row ends that player's connection.
+- Every player is told whose turn it is and who has left, however far off they are.
 - A player who leaves keeps their nests, and can still win. The night goes on for whoever is left, even one bird.
 - A player who stops reading is disconnected, after a minute's stall or once 64 KB of news is waiting.
 - Connections close at dawn. Nothing is saved, so stopping the server ends every night, unscored.
