@@ -2,6 +2,7 @@
 import ./cave { Worth }
 import ./chart { Seat }
 import ./game { Game }
+import ./grid { Spot }
 
 // Only a bird's best nests count, so it pays to go on looking for better ledges.
 pub const scoring_nests = 3
@@ -45,8 +46,11 @@ pub fn score_of(game: Game, seat: Seat) -> Score {
     none
   })
 
+  prove identical(worths, own_worths(game.nests.entry_list(), game.cave.ledges, seat))
   prove every bar: Worth {
     worths.count(worth => worth >= bar) == nests_worth(game, seat, bar)
+  } by {
+    count_own_worths(game.nests.entry_list(), game.cave.ledges, seat, bar)
   }
 
   best_first = worths.sorted().reversed()
@@ -62,6 +66,24 @@ pub fn score_of(game: Game, seat: Seat) -> Score {
   }
 
   Score { seat, nests: best_first.first_items(scoring_nests) }
+}
+
+spec fn own_worths(nests: [MapEntry<Spot, Seat>], ledges: Map<Spot, Worth>, seat: Seat) -> [Worth] {
+  nests.filter_map(nest => if nest.value == seat { ledges.get(nest.key) } else { none })
+}
+
+proof fn count_own_worths(
+  nests: [MapEntry<Spot, Seat>],
+  ledges: Map<Spot, Worth>,
+  seat: Seat,
+  bar: Int,
+) {
+  decreases nests.size
+  claim own_worths(nests, ledges, seat).count(worth => worth >= bar) == nests.count(nest => {
+    nest.value == seat and ledges.get(nest.key) is some(worth) and worth >= bar
+  })
+
+  if nests.size > 0 { count_own_worths(nests[..nests.size - 1], ledges, seat, bar) }
 }
 
 // In a list that's best first, the worths that reach the bar come before all the others.
@@ -89,7 +111,11 @@ pub spec fn are_standings(scores: [Score], game: Game) -> Bool {
 pub fn standings(game: Game) -> List<Score> {
   claim are_standings(result, game)
 
-  List.filled_by(game.birds.size, seat => score_of(game, seat)).sorted_by(score => -score.points())
+  scores = List.filled_by(game.birds.size, seat => score_of(game, seat))
+
+  // The seats are counted before the sort, which keeps this proof quick.
+  prove every seat in 0..scores.size { scores.count(score => score.seat == seat) == 1 }
+  scores.sorted_by(score => -score.points())
 }
 
 // Birds that tie share the win, but a bird with no nest never wins.
