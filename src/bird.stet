@@ -131,12 +131,6 @@ pub fn notice_nest(edit birds: List<Bird>, cave: Cave, nests: Nests, ledge: Spot
   claim every seat, bird in birds { has_noticed((old birds)[seat], bird, cave, nests, ledge) }
 
   for seat in 0..birds.size {
-    invariant every done in 0..seat {
-      has_noticed((old birds)[done], birds[done], cave, nests, ledge)
-    }
-
-    invariant every later in seat..birds.size { identical(birds[later], (old birds)[later]) }
-
     if birds[seat].spot == ledge { birds[seat].touch_ground(cave, nests) }
   }
 }

@@ -44,7 +44,6 @@ pub proof fn within_by_distance(passages: Passages, from: Spot, to: Spot, steps:
 
   prove every limit: Int { is_within(passages, from, to, limit) == (steps <= limit) } by {
     within_more(passages, from, to, steps, limit)
-    within_more(passages, from, to, limit, steps - 1)
   }
 }
 

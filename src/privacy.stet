@@ -36,7 +36,6 @@ pub fn i_read(a: Night, b: Night, me: Seat) -> ProofOnly<Bool> {
   message_a = message_of(a.players[me].id, a.unsent[me], a.setting())
   message_b = message_of(b.players[me].id, b.unsent[me], b.setting())
   prove if look_alike(a, b, me) { message_a == message_b } by {
-    prove identical(a.setting(), b.setting())
     same_message(a.players[me].id, a.unsent[me], b.unsent[me], a.setting())
   }
 
@@ -70,10 +69,7 @@ pub fn dusk_falls(
     and not cave_a.ledges.has(entrance)
     and not cave_b.ledges.has(entrance)
   (a, b) = (Night(cave_a, players, rounds, now), Night(cave_b, players, rounds, now))
-  prove if is_case { look_alike(a, b, me) } by {
-    same_dusk(a.game, b.game, me)
-    same_turn_news(a.game, b.game, me, a.unsent[me][1], b.unsent[me][1])
-  }
+  prove if is_case { look_alike(a, b, me) } by { same_dusk(a.game, b.game, me) }
 
   proof_only(not is_case or look_alike(a, b, me))
 }
@@ -195,11 +191,8 @@ pub fn i_move(
   a.play(id, move, now)
   b.play(id, move, now)
   prove if is_case { look_alike_or_end(a, b, me) } by {
-    prove old_b.seat_of(id) == me
     same_refusal(old_a.game, old_b.game, me, move)
-    if old_a.game.refusal(me, move) is some(refusal) {
-      told_alike(old_a, old_b, a, b, me, [:refused(refusal)])
-    } else {
+    if old_a.game.refusal(me, move) is none {
       my_games_agree(old_a.game, old_b.game, a.game, b.game, me, move)
       if a.game.turns.current is not none {
         same_own_news(
@@ -257,14 +250,10 @@ pub fn i_look(edit a: Night, edit b: Night, id: PlayerId) -> ProofOnly<Bool> {
   a.show_chart(id)
   b.show_chart(id)
   prove if look_alike(old_a, old_b, me) { look_alike(a, b, me) } by {
-    prove old_b.seat_of(id) == me
     if a.game.turns.is_present[me] {
       spec (new_a, new_b) =
         (a.unsent[me][old_a.unsent[me].size..], b.unsent[me][old_b.unsent[me].size..])
       same_chart_news(new_a[0], new_b[0], a.game.birds[me], b.game.birds[me])
-      prove new_a == new_b
-      prove identical(a.unsent[me], old_a.unsent[me] + new_a)
-      prove identical(b.unsent[me], old_b.unsent[me] + new_b)
     }
   }
 
@@ -286,14 +275,8 @@ pub fn player_leaves(
   a.leave(id, now)
   b.leave(id, now)
   prove if look_alike(old_a, old_b, me) { look_alike_or_end(a, b, me) } by {
-    prove old_b.seat_of(id) == leaver
     same_turn_after_leaving(old_a.game.turns, a.game.turns, b.game.turns, leaver)
-    prove know_alike_or_end(a.game, b.game, me)
-    if old_a.game.turns.current == leaver {
-      still_alike(old_a, old_b, a, b, me)
-    } else {
-      told_alike(old_a, old_b, a, b, me, [:left(leaver)])
-    }
+    if old_a.game.turns.current == leaver { still_alike(old_a, old_b, a, b, me) }
   }
 
   proof_only(not look_alike(old_a, old_b, me) or look_alike_or_end(a, b, me))
@@ -320,7 +303,6 @@ pub fn time_runs_out(
         same_next_turn(old_a.game.turns, a.game.turns, b.game.turns)
       }
 
-      prove know_alike_or_end(a.game, b.game, me)
       if not (is_dropped and late == me) { still_alike(old_a, old_b, a, b, me) }
     }
   }

@@ -143,6 +143,7 @@ pub fn wall_distance(
 
   var spot = caller
   for steps in 0..click.echo_reach() {
+    // `spot` is the end of a straight line that's open all the way.
     invariant is_ahead(caller, direction, steps, spot)
     invariant every done in 1..=steps { is_open_ahead(passages, caller, direction, done) }
 

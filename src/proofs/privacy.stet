@@ -14,10 +14,6 @@ proof fn same_turn_news(a: Game, b: Game, me: Seat, news_a: News, news_b: News) 
   require know_alike(a, b, me), a.turns.current is not none
   require is_turn_news(news_a, a, me), is_turn_news(news_b, b, me)
   claim news_a == news_b
-
-  if news_a is :your_turn(_, _, score_a) and news_b is :your_turn(_, _, score_b) {
-    prove every rank in 0..score_a.nests.size { score_a.nests[rank] == score_b.nests[rank] }
-  }
 }
 
 // My new news, without the announcement of the turn that ends it.
@@ -158,31 +154,9 @@ proof fn same_chart_news(news_a: News, news_b: News, a: Bird, b: Bird) {
   }
 }
 
-// Two nights still look alike after I've been told the same in both, with no new turn.
-proof fn told_alike(a: Night, b: Night, next_a: Night, next_b: Night, me: Seat, told: [News]) {
-  require look_alike(a, b, me), know_alike(next_a.game, next_b.game, me)
-  require next_a.game.turns.current is not none
-  require next_a.players == a.players, next_b.players == b.players
-  require next_a.missed_turns == next_b.missed_turns
-  require every news in told { news is :refused(_) | :left(_) }
-  require next_a.has_told_seat(a, me, news => news == told)
-  require next_b.has_told_seat(b, me, news => news == told)
-  claim look_alike(next_a, next_b, me)
-
-  if next_a.game.turns.is_present[me] {
-    spec (new_a, new_b) =
-      (next_a.unsent[me][a.unsent[me].size..], next_b.unsent[me][b.unsent[me].size..])
-    prove new_a == new_b
-    prove identical(next_a.unsent[me], a.unsent[me] + new_a)
-    prove identical(next_b.unsent[me], b.unsent[me] + new_b)
-  }
-}
-
 proof fn same_refusal(a: Game, b: Game, me: Seat, move: Move) {
   require know_alike(a, b, me), agree_for(a, b, me, move)
   claim a.refusal(me, move) == b.refusal(me, move)
-
-  if move is :nest { prove agree_at(a, b, a.birds[me].spot, :clear) }
 }
 
 // A flight is the same in any cave that has rock and passage in the same places along it.
@@ -204,8 +178,6 @@ proof fn same_flight(
   prove every step in 0..min(flight_a.trail.size, flight_b.trail.size) {
     flight_a.trail[step] == flight_b.trail[step]
   }
-
-  prove flight_a.trail.size == flight_b.trail.size
 }
 
 // Whether two caves have rock and passage in the same places, as far as a click's echo reaches.
@@ -248,10 +220,7 @@ proof fn within_line(passages: Passages, here: Spot, side: Direction, steps: Int
     is_ahead(here, side, steps, end) and is_within(passages, here, end, steps)
   }
 
-  if steps > 0 {
-    within_line(passages, here, side, steps - 1)
-    prove is_open_ahead(passages, here, side, steps)
-  }
+  if steps > 0 { within_line(passages, here, side, steps - 1) }
 }
 
 // The distance to a wall tells nothing that the echo doesn't.
@@ -265,10 +234,6 @@ proof fn same_line(a: Passages, b: Passages, here: Spot, click: Click, side: Dir
     if is_within(a, here, end, open) { is_within(a, here, end, click.range / 2 - 1) }
   } by {
     within_more(a, here, end, open, click.range / 2 - 1)
-  }
-
-  prove every spot: Spot {
-    if is_ahead(here, side, open + 1, spot) { echoes(a, here, click, spot) }
   }
 }
 
@@ -362,7 +327,6 @@ proof fn same_report(a: Game, b: Game, me: Seat, move: Move, news_a: News, news_
   }
 
   if move is :click(click) and news_a is :clicked(walls_a) and news_b is :clicked(walls_b) {
-    echoes_agree(a, b, me, click)
     prove every i in 0..4 { walls_a[i] == walls_b[i] } by {
       same_wall(
         a.cave.passages,
@@ -375,8 +339,6 @@ proof fn same_report(a: Game, b: Game, me: Seat, move: Move, news_a: News, news_
       )
     }
   }
-
-  if move is :nest { prove agree_at(a, b, a.birds[me].spot, :clear) }
 }
 
 proof fn same_own_news(
@@ -409,13 +371,6 @@ proof fn same_dusk(a: Game, b: Game, me: Seat) {
   require a.turns.last_round == b.turns.last_round, a.cave.entrance == b.cave.entrance
   require not a.cave.ledges.has(a.cave.entrance), not b.cave.ledges.has(b.cave.entrance)
   claim know_alike(a, b, me) and a.turns.current is not none
-
-  prove a.turns.is_present[0]
-    and b.turns.is_present[0]
-    and a.turns.had(0) == 0
-    and b.turns.had(0) == 0
-  prove a.turns == b.turns
-  prove every spot: Spot { a.birds[me].chart.get(spot) == b.birds[me].chart.get(spot) }
 }
 
 proof fn same_words(a: News, b: News, setting: Setting) {
@@ -424,11 +379,7 @@ proof fn same_words(a: News, b: News, setting: Setting) {
     text_a == text_b
   }
 
-  if a is :chart(bird_a) and b is :chart(bird_b) {
-    same_picture(bird_a, bird_b, setting.entrance)
-  } else {
-    prove identical(a, b)
-  }
+  if a is :chart(bird_a) and b is :chart(bird_b) { same_picture(bird_a, bird_b, setting.entrance) }
 }
 
 proof fn same_message(to: PlayerId, a: [News], b: [News], setting: Setting) {
