@@ -254,3 +254,38 @@ test "of two rivals, only the one in range can tell my click from a nest or a re
     expect read_by_rivals("third", "chart\nfly e7\nnest") == (bo_after_rest, cy_after_rest)
   })
 }
+
+// Strangers arrive and quit until `reader`, who is waiting too, has read this much news of them.
+fn crowd_the_entrance(reader: Str, size: Size) -> Text {
+  var news = ""
+  while news.size < size {
+    for _ in 0..20 {
+      _ = write_bytes("stranger", "AStrangerPassing\nquit\n", 1ms)
+      close("stranger")
+    }
+
+    news.add(receive(reader))
+  }
+
+  news
+}
+
+test "a player who is 64 KB behind isn't given a seat" with scenarios {
+  with_server(() => {
+    _ = join("ann")
+    _ = join("bo")
+    _ = write_bytes("ann", "help\n".repeat(500), 0s)
+    _ = crowd_the_entrance("bo", 65 << 10)
+    wait(2s)
+    expect send("bo", "start\n").ends_with("You need at least one rival.\n")
+  })
+}
+
+test "the turn passes on when its player quits with replies still unread" with scenarios {
+  with_server(() => {
+    begin_night(["ann", "bo"])
+    _ = write_bytes("ann", "{"help\n".repeat(100)}quit\n", 0s)
+    wait(2s)
+    expect receive("bo") == "ann has left the cave.\nRound 1 of 4. Your turn, with a score of 0.\n"
+  })
+}
