@@ -289,3 +289,49 @@ test "the turn passes on when its player quits with replies still unread" with s
     expect receive("bo") == "ann has left the cave.\nRound 1 of 4. Your turn, with a score of 0.\n"
   })
 }
+
+// A connection holds 93 replies to `help`, and the server holds back about as many again. So these
+// leave it waiting for a line, or stuck in a reply, in the goodbye, or in the flush before a read.
+test "a player who will be told nothing more leaves, wherever the connection is stuck"
+    with scenarios {
+  (unread, ending) = each(
+    (0, "quit\n"),
+    (92, "quit\n"),
+    (93, "quit\n"),
+    (94, "quit\n"),
+    (150, "quit\n"),
+    (150, "quit\nhe"),
+    (92, ""),
+    (94, ""),
+    (150, ""),
+    (150, "he"),
+    (500, ""),
+    (500, "quit\n"),
+  )
+  with_server(() => {
+    _ = join("ann")
+    _ = join("bo")
+    _ = receive("ann")
+    _ = write_bytes("ann", "help\n".repeat(unread) + ending, 0s)
+    has_quit = ending.starts_with("quit") and unread < 500
+    news = crowd_the_entrance("bo", if has_quit { 0 } else { 66 << 10 })
+    wait(2s)
+    expect (news + receive("bo")).count("ann leaves.") == 1
+    expect send("new ann", "ann\n").contains("ann arrives. At the entrance: bo, ann.\n")
+  })
+}
+
+test "a player who pauses, but is under 64 KB behind, stays and misses nothing" with scenarios {
+  unread = each(0, 92, 94, 150, 500)
+  with_server(() => {
+    _ = join("ann")
+    _ = join("bo")
+    _ = receive("ann")
+    _ = write_bytes("ann", "help\n".repeat(unread), 0s)
+    news = crowd_the_entrance("bo", 56 << 10)
+    wait(45s)
+    read = receive("ann")
+    expect read.count(help()) == unread and read.replace(help(), "") == news
+    expect send("bo", "start\n").ends_with("Waiting for ann.\n")
+  })
+}
