@@ -281,40 +281,37 @@ test "a player who is 64 KB behind isn't given a seat" with scenarios {
   })
 }
 
+// Lines whose replies fill a connection, with too little room left for a goodbye. With any more,
+// the server would wait before it had read what follows.
+fn filler() -> Text {
+  (room, hint) = (64 << 10, "That isn't a command. Type `help` for the list.\n")
+  var hints = 0
+  while (room - hints * hint.size) % help().size >= "Goodbye.\n".size { hints += 1 }
+  "sing\n".repeat(hints) + "help\n".repeat((room - hints * hint.size) / help().size)
+}
+
 test "the turn passes on when its player quits with replies still unread" with scenarios {
   with_server(() => {
     begin_night(["ann", "bo"])
-    _ = write_bytes("ann", "{"help\n".repeat(100)}quit\n", 0s)
+    _ = write_bytes("ann", "{filler()}quit\n", 0s)
     wait(2s)
     expect receive("bo") == "ann has left the cave.\nRound 1 of 4. Your turn, with a score of 0.\n"
   })
 }
 
-// A connection holds 93 replies to `help`, and the server holds back about as many again. So these
-// leave it waiting for a line, or stuck in a reply, in the goodbye, or in the flush before a read.
+// A connection holds 92 replies to `help`. So these leave the server waiting for a line, or stuck
+// in a reply, in news or in the goodbye.
 test "a player who will be told nothing more leaves, wherever the connection is stuck"
     with scenarios {
-  (unread, ending) = each(
-    (0, "quit\n"),
-    (92, "quit\n"),
-    (93, "quit\n"),
-    (94, "quit\n"),
-    (150, "quit\n"),
-    (150, "quit\nhe"),
-    (92, ""),
-    (94, ""),
-    (150, ""),
-    (150, "he"),
-    (500, ""),
-    (500, "quit\n"),
-  )
+  lines = each("", filler(), "help\n".repeat(94), "help\n".repeat(500))
+  ending = each("", "he", "quit\n", "quit\nhe")
   with_server(() => {
     _ = join("ann")
     _ = join("bo")
     _ = receive("ann")
-    _ = write_bytes("ann", "help\n".repeat(unread) + ending, 0s)
-    has_quit = ending.starts_with("quit") and unread < 500
-    news = crowd_the_entrance("bo", if has_quit { 0 } else { 66 << 10 })
+    _ = write_bytes("ann", lines + ending, 0s)
+    is_quit_read = ending.starts_with("quit") and lines.count("help") <= 92
+    news = crowd_the_entrance("bo", if is_quit_read { 0 } else { 130 << 10 })
     wait(2s)
     expect (news + receive("bo")).count("ann leaves.") == 1
     expect send("new ann", "ann\n").contains("ann arrives. At the entrance: bo, ann.\n")
