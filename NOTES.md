@@ -29,5 +29,5 @@ SPEC.md is a short brief, so these were decided here. The owner may want them ot
 - A player who runs out of time rests, up to a second after the limit. The third miss in a row ends that player's connection.
 - Every player is told whose turn it is and who has left, however far off they are.
 - A player who leaves keeps their nests, and can still win. The night goes on for whoever is left, even one bird.
-- A player who stops reading is disconnected, after a minute's stall or once 64 KB of news is waiting.
+- A player who stops reading is disconnected, after a minute's stall, or a second after 64 KB of news is waiting or the server reads their `quit`.
 - Connections close at dawn. Nothing is saved, so stopping the server ends every night, unscored.

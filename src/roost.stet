@@ -190,6 +190,12 @@ pub fn output_signal(id: PlayerId) -> tasks.Notify { output_added.derive(Int(id)
 
 pub fn Roost.has_output(self, id: PlayerId) -> Bool { @clients.at(id).outbox != Outbox {} }
 
+// Whether the player will be told nothing more, but still has a place in a flock.
+pub fn Roost.is_leaving(self, id: PlayerId) -> Bool {
+  client = @clients.at(id)
+  client.outbox.is_last and client.place is not :finished
+}
+
 pub fn Roost.take_outbox(edit self, id: PlayerId) -> Outbox {
   edit outbox = @clients.at_to_edit(id).outbox
   Outbox { text: replace(edit outbox.text, ""), is_last: outbox.is_last }

@@ -9,6 +9,7 @@ import ./player { Name, PlayerId, max_name_size }
 import ./roost { Shared }
 
 const max_line_size = 256
+const goodbye_time = 1s
 
 pub const options: listener.Options = listener.Options {
   shutdown_timeout: 4s,
@@ -27,20 +28,32 @@ fn leave(id: PlayerId) {
 pub fn handle_connection(edit connection: listener.Connection) {
   guest = admit(edit connection) else return
   connection.idle_timeout = forever  // A player may wait in silence for rivals.
+  tasks.cancel_when(() => converse(edit connection, guest.id), () => outwait_goodbye(guest.id))
+}
+
+fn converse(edit connection: listener.Connection, id: PlayerId) {
   loop {
-    outbox = shared_state.change(Shared, (state, _) => state.take_outbox(guest.id))
+    outbox = shared_state.change(Shared, (state, _) => state.take_outbox(id))
     connection.send(outbox.text)
     if outbox.is_last { return }
 
     connection.mark_idle()
     line = connection.read_line_or(
       max_line_size,
-      roost.output_signal(guest.id),
-      () => shared_state.read(Shared, state => state.has_output(guest.id)),
+      roost.output_signal(id),
+      () => shared_state.read(Shared, state => state.has_output(id)),
     ) else continue
 
-    if not line.trim().is_empty() { obey(guest.id, line.utf8_lossy()) }
+    if not line.trim().is_empty() { obey(id, line.utf8_lossy()) }
   }
+}
+
+// `converse` can be stuck in a write to a client that isn't reading. If that player has quit or
+// fallen too far behind, rivals shouldn't have to wait for the write to time out.
+fn outwait_goodbye(id: PlayerId) {
+  is_leaving = roost.output_signal(id)
+    .wait_until(forever, () => shared_state.read(Shared, state => state.is_leaving(id)))
+  if is_leaving { _ = tasks.sleep(goodbye_time) }
 }
 
 // Every reply goes through the outbox, so that it stays in order with the news of other players.
