@@ -332,3 +332,12 @@ test "a player who pauses, but is under 64 KB behind, stays and misses nothing" 
     expect send("bo", "start\n").ends_with("Waiting for ann.\n")
   })
 }
+
+test "typing quit in place of a name doesn't begin a night for four who are waiting"
+    with scenarios {
+  with_server(() => {
+    for name in ["ann", "bo", "cy", "di"] { _ = join(name) }
+    _ = send("visitor", "quit\n")
+    expect receive("di") == ""
+  })
+}
