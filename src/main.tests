@@ -341,3 +341,27 @@ test "typing quit in place of a name doesn't begin a night for four who are wait
     expect receive("di") == ""
   })
 }
+
+test "chart, help and quit work at any time, and rivals learn only of a player's leaving"
+    with scenarios {
+  // What I've typed so far, what my chart then shows, and what Ann reads if I quit.
+  (no_chart, gone) = ("The night hasn't begun yet.\n", "bo has left the cave.\n")
+  (typed, chart, leaving) = each(
+    ("", no_chart, ""),
+    ("ann\n", no_chart, ""),
+    ("bo\n", no_chart, "bo leaves. At the entrance: ann.\nWaiting for a rival.\n"),
+    ("bo\nstart\n", "  @\n", gone),
+  )
+  (line, answer) =
+    each(("chart\n", Text(chart)), ("help\n", help()), ("quit\n", Text("Goodbye.\n")))
+  spelling = each(Text(line), " {line.upper_ascii()}")
+  with_server(() => {
+    _ = join("ann")
+    is_asked_name = send("me", typed).ends_with("What is your name?\n")
+    _ = receive("ann")
+    (reply, is_quit) = (write_bytes("me", spelling, 1s), line == "quit\n")
+    prompt = if is_asked_name and not is_quit { "What is your name?\n" } else { "" }
+    expect reply.bytes() == answer + prompt and reply.is_closed() == is_quit
+    expect receive("ann") == if is_quit { leaving } else { "" }
+  })
+}
