@@ -19,8 +19,8 @@ SPEC.md is a short brief, so these were decided here. The owner may want them ot
 8. If I stay, I get exactly one turn in each round.
 
 ## Other rules
-- A name is 1 to 16 ASCII letters or digits, and is unique among those who are waiting, whatever its case. A first line that isn't a name ends the connection, and so does a minute's silence before giving one.
-- Commands can be in either case. A blank line is ignored, an unknown command gets a hint, and a line over 256 bytes ends the connection.
+- A name is 1 to 16 ASCII letters or digits, and is unique among those who are waiting, whatever its case. It can't be `chart`, `help` or `quit`, which work at the prompt for a name too. Any other line there that isn't a name, even a blank one, ends the connection, and so does a minute's silence.
+- Commands can be in either case. Once a player has a name, a blank line is ignored and an unknown command gets a hint. A line over 256 bytes ends the connection.
 - A route can be written as `e3 n2`, `eeenn` or `east 3 north 2`. One of more than six steps is refused, and a bump into rock uses up the turn.
 - Birds don't block or sense each other, and may share a spot. A bird that's on a ledge notices a rival nesting there.
 - A listener is told who clicked, and whether softly or loudly.

@@ -10,6 +10,9 @@ import ./score { Score, scoring_nests, winners }
 import ./sound { Bearing, Click }
 import ./turns { Rounds }
 
+pub const goodbye = "Goodbye.\n"
+pub const too_early = "The night hasn't begun yet.\n"
+
 pub fn help() -> Text {
   (soft, loud) = (Click.soft, Click.loud)
   """

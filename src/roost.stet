@@ -131,7 +131,7 @@ fn Roost.begin_night(edit self, edit tx: Tx) {
 
 fn Roost.change_night_of(edit self, edit tx: Tx, id: PlayerId, change: fn(edit Night)) {
   match @clients.at(id).place {
-    :waiting => @tell(edit tx, id, "The night hasn't begun yet.\n")
+    :waiting => @tell(edit tx, id, narration.too_early)
     :playing(night_id) => @change_night(edit tx, night_id, change)
     :finished => {}  // The line crossed with the player's last message.
   }

@@ -65,7 +65,7 @@ fn obey(id: PlayerId, line: Str) {
       :start => state.start(edit tx, id)
       :chart => state.show_chart(edit tx, id)
       :help => state.tell(edit tx, id, narration.help())
-      :quit => state.tell_last(edit tx, id, "Goodbye.\n")
+      :quit => state.tell_last(edit tx, id, narration.goodbye)
     }
   })
 }
@@ -81,11 +81,21 @@ fn admit(edit connection: listener.Connection) -> Guest? {
       return none
     }
 
-    if shared_state.change(Shared, (state, tx) => state.join(edit tx, name)) is some(id) {
-      return Guest { id }
+    // The commands that work at any time can't be names.
+    reply: Text = match some(command.parse(name)) catch _ { none } {
+      some(:chart) => narration.too_early
+      some(:help) => narration.help()
+      some(:quit) => {
+        connection.send(narration.goodbye)
+        return none
+      }
+      else => match shared_state.change(Shared, (state, tx) => state.join(edit tx, name)) {
+        some(id) => return Guest { id }
+        none => "That name is taken. "
+      }
     }
 
-    connection.send("That name is taken. What is your name?\n")
+    connection.send("{reply}What is your name?\n")
   }
 }
 
