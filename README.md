@@ -81,6 +81,7 @@ What a player is sent:
 - After a move, the mover gets a true report and its own chart. A rival who heard it gets a bearing,
   and its own chart if that changed. Each player who's present is then told whose turn it is, or
   that it's dawn, and nothing else.
+- Your news is addressed to you, and is marked as your last only at dawn or when you're dropped.
 - Until dawn, what you read depends only on what you hear and touch, your own nests, the names,
   whose turn it is, and who leaves or runs out of time. src/privacy.stet shows this for any flock,
   an event at a time, from dusk in any two caves with their entrance at the same spot. Two nights

@@ -61,7 +61,7 @@ pub fn Night.new(
   now: MonotonicTime,
 ) -> Night {
   claim result.game.is_at_dusk() and identical(result.game.cave, cave)
-  claim result.missed_turns == List.filled(players.size, 0)
+  claim result.missed_turns == List.filled(players.size, 0) and result.turn_began == now
   claim result.players == players and result.game.turns.last_round == rounds
   claim every seat, news in result.unsent {
     news.size == 2 and news[0] is :dusk and is_turn_news(news[1], result.game, seat)
@@ -80,7 +80,14 @@ pub fn Night.new(
   night
 }
 
-pub fn Night.is_over(self) -> Bool { @game.turns.current is none }
+pub fn Night.is_over(self) -> Bool {
+  // A night isn't forgotten while a bird that stayed is still owed a turn, and isn't kept after.
+  claim result == every seat, is_present in @game.turns.is_present {
+    not is_present or @game.turns.had(seat) == @game.turns.last_round
+  }
+
+  @game.turns.current is none
+}
 
 // One message for each player who has news.
 pub fn Night.take_messages(edit self) -> List<Message> {
@@ -107,6 +114,10 @@ pub fn Night.take_messages(edit self) -> List<Message> {
 }
 
 fn message_of(to: PlayerId, news: [News], setting: Setting) -> Message {
+  // My news is addressed to me, and only dawn or being dropped ends my night.
+  claim result.to == to
+  claim result.is_last == any item in news { item is :dropped(_) | :dawn(_, _) }
+
   text = news.map(item => narrate(item, setting)).join("")
   Message { to, text, is_last: news.any(item => item.is_last()) }
 }
