@@ -365,3 +365,26 @@ test "chart, help and quit work at any time, and rivals learn only of a player's
     expect receive("ann") == if is_quit { leaving } else { "" }
   })
 }
+
+test "a minute's silence at the name prompt ends the connection" with scenarios {
+  with_server(() => {
+    expect receive("ann") == greeting
+    wait(58s)
+    expect not write_bytes("ann", "", 1s).is_closed()
+    wait(2s)
+    reply = write_bytes("ann", "", 1s)
+    expect reply.bytes() == "You were silent for too long. Goodbye.\n" and reply.is_closed()
+  })
+}
+
+test "a player who reads nothing for a minute, with replies waiting, leaves" with scenarios {
+  with_server(() => {
+    _ = join("ann")
+    _ = join("bo")
+    _ = write_bytes("ann", "help\n".repeat(500), 0s)
+    wait(58s)
+    expect receive("bo") == ""
+    wait(3s)
+    expect receive("bo") == "ann leaves. At the entrance: bo.\nWaiting for a rival.\n"
+  })
+}

@@ -130,3 +130,16 @@ test "without a seed, each night has a new cave" {
 
   expect dawns.size == 3
 }
+
+test "a move made just after a night was found late doesn't cost the next bird its turn" {
+  var state = Roost { settings: Settings { rounds: 2, turn_time: 60s, seed: 1 } }
+  var tx = Tx.for_test()
+  players = ["ann", "bo"].map(name => state.join(edit tx, name) else panic("the name is free"))
+  state.start(edit tx, players[0])
+  _ = tasks.sleep(60s)
+  [late] = state.late_nights(Clock.monotonic()) else panic("the night isn't late")
+  state.play(edit tx, players[0], :rest)
+  state.time_out(edit tx, late)
+  expect state.take_outbox(players[1]).text
+    .ends_with("Round 1 of 2. Your turn, with a score of 0.\n")
+}
