@@ -6,7 +6,9 @@ SPEC.md is a short brief, so these were decided here. The owner may want them ot
 - May a bird learn the cave once the game is over? It's taken that it may: the whole cave is shown at dawn, apart from any chart.
 - May a player who loses the connection come back? Not to the same night, since there are no accounts to tell who they are.
 - Should the order of turns be evened out? It's the order of arrival, so the earlier seat wins a dead heat for a ledge. Among identical bots, the first of five seats averaged 12 points and the last 7.5.
-- Should the time that a turn takes be hidden? It isn't: the next turn is announced at once, so a rival out of range can tell a quick move from a slow one or a time-out. Hiding it would make every turn last its full limit.
+- Should the time that a turn takes be hidden? It isn't: the next turn is announced at once, so a rival out of range can tell a quick move from a slow one or a time-out. The server also takes some 30 µs longer over a loud click than over a rest. Both fall short of rule 4. Hiding them would make every turn last its full limit.
+- Should players choose who they play with? They can't: anyone who connects joins the one flock that's gathering. So a stranger can `start` my night before my friends arrive, and one person can take several seats and pool their charts. The alternative is a password for each flock, or a `start` from every bird.
+- Is `--seed` meant for contests? It's taken to be for practice. Every night then has the same cave, so anyone can rest through a spare night and read the whole map at its dawn. The alternative is to show no map when there's a seed.
 
 ## Rules that must always hold
 1. Sound never passes through rock. I hear a click when the shortest open path to me is within its range, and at no other time.

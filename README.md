@@ -99,8 +99,9 @@ and you can see how long a rival takes over a turn. These are only tested:
 
 - that each message reaches its own player's connection, and that nights are kept apart
 - that the words and pictures say what was decided, including the cave and the verdict at dawn
-- that the ranges are 10 and 22, that a cave has enough ledges, and that each night gets a new one
-- that a late turn is ended when its time is up, so that dawn does come
+- that the ranges are 10 and 22, and that a flight is at most 6 steps
+- that a cave has enough ledges, with better ones further in, and that each night gets a new one
+- that a late turn is ended when its time is up and no sooner, so that dawn does come
 - reading commands, gathering flocks and disconnections
 
 src/roost.tests compares every word of four nights at once with a plain referee, src/referee.tests.

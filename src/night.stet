@@ -209,7 +209,7 @@ pub fn Night.time_out(edit self, now: MonotonicTime) {
     and identical(@game.birds, old @game.birds)
   claim @players == old @players and @turn_began == now
 
-  // The player rests, which rivals can't tell from any other silent move, or is dropped.
+  // The player rests, which to rivals reads like any other silent move, or is dropped.
   claim if old @game.turns.current is some(late) {
     misses = (old @missed_turns)[late] + 1
     @missed_turns == (old @missed_turns).with_item_at(late, misses)

@@ -2,7 +2,8 @@
 
 pub const max_name_size = 16
 
-// Rivals see a name, so it can't hold anything that might pass for the server's own words.
+// Rivals see a name, so it's one plain word, which can't add a line or a control code to their
+// news.
 pub type Name = Text
   where 1 <= it.size <= max_name_size, it.bytes.all(byte => byte.is_letter() or byte.is_digit())
 
