@@ -17,7 +17,9 @@ who come later gather for another night, which runs alongside.
 |-|-|-|
 | `--rounds N` | 24 | how many turns each bird gets before dawn, up to 1000 |
 | `--turn-time TIME` | 60s | how long a player has for a turn |
-| `--seed N` | none | gives every night the same cave |
+| `--seed N` | none | gives every night the same cave, for practice |
+
+Don't use `--seed` for a contest: the map from one dawn gives away every night on that server.
 
 ## Playing
 
@@ -34,7 +36,7 @@ On your turn, do one of these. `chart`, `help` and `quit` work at any time, and 
 Steps are counted along open passages, so a thin wall can hide you. A rival who hears you learns the
 side that the sound came from, the last 4 steps of its way, and any ledges within 5 steps of you
 whose echo reaches that far. Ledges are worth 1 to 9, and tend to be better further in. At dawn the
-cave is shown, and each bird scores its best three nests.
+whole cave is shown, and each bird scores its best three nests.
 
 With `--seed 3`, the first player's `soft` gives this:
 
