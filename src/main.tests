@@ -54,6 +54,15 @@ test "a name that's taken is asked for again" with scenarios {
   })
 }
 
+test "a player can't be called Nobody" with scenarios {
+  with_server(() => {
+    _ = join("ann")
+    expect join("NOBODY") == "{greeting}That name is taken. What is your name?\n"
+    expect receive("ann") == ""
+    expect send("NOBODY", "Nobody2\n").contains("Nobody2 arrives. At the entrance: ann, Nobody2.\n")
+  })
+}
+
 test "a line that isn't a name closes the connection" with scenarios {
   with_server(() => {
     reply = write_bytes("a", "ann wins\nann\n", 1s)
