@@ -143,3 +143,35 @@ test "a move made just after a night was found late doesn't cost the next bird i
   expect state.take_outbox(players[1]).text
     .ends_with("Round 1 of 2. Your turn, with a score of 0.\n")
 }
+
+// The word that stands in place of a winner's name, at a dawn that has no winner.
+fn word_for_no_bird() -> Text {
+  var state = Roost { settings: Settings { rounds: 1, turn_time: 0s, seed: 1 } }
+  var tx = Tx.for_test()
+  players = ["ann", "bo"].map(name => state.join(edit tx, name) else panic("the name is free"))
+  state.start(edit tx, players[0])
+  for player in players { state.play(edit tx, player, :rest) }
+  text = state.take_outbox(players[0]).text
+  [.., word, "wins."] = text.words().list() else panic("the verdict has a winner")
+  word
+}
+
+test "a name is refused just when it could be read as a rival's, or as no bird's" (
+  capitals: u8,
+  rivals: Who,
+) {
+  no_bird = word_for_no_bird()
+  for word in [no_bird, "{no_bird}2", "a{no_bird}", no_bird[1..], "bird0", "bird3", "bird"] {
+    var state = new_roost(), tx = Tx.for_test(), name = ""
+    for i, letter in word.bytes {
+      name.push(if (capitals >> i) & 1 == 1 { letter.upper_ascii() } else { letter })
+    }
+
+    names = List.filled_by(rivals % max_birds, i => "bird{i}")
+    players = names.map(rival => state.join(edit tx, rival) else panic("the name is free"))
+    for player in players { _ = state.take_outbox(player) }
+    is_refused = state.join(edit tx, name) is none
+    expect is_refused == (word == no_bird or names.has(word))
+    expect players.all(player => state.has_output(player) != is_refused)
+  }
+}
