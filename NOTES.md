@@ -15,7 +15,7 @@ None.
 9. Of any two birds that stay, the earlier seat moves first in odd rounds, and the later seat in even rounds.
 
 ## Other rules
-- A name is 1 to 16 ASCII letters or digits, and is unique among those who are waiting, whatever its case. It can't be `chart`, `help` or `quit`, which work at the prompt for a name too. Any other line there that isn't a name, even a blank one, ends the connection, and so does a minute's silence.
+- A name is 1 to 16 ASCII letters or digits, and is unique among those who are waiting, whatever its case. `nobody`, in any case, is refused as if it were taken. A name can't be `chart`, `help` or `quit`, which work at the prompt for a name too. Any other line there that isn't a name, even a blank one, ends the connection, and so does a minute's silence.
 - There's one entrance, open to all, and anyone there may `start`. So a stranger can begin my night, and one person can take several seats.
 - Seats go by order of arrival, and so do the letters and the order of names at dusk and among ties at dawn.
 - The bird that ends a round also begins the next. Those are two turns: each is announced, has the full time, and is a miss of its own if it's missed.

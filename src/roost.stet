@@ -43,8 +43,10 @@ pub fn new(settings: Settings) -> SharedState<Roost> {
   shared_state.new(Roost { settings }, Roost.visit_tables)
 }
 
-// Adds a player to the flock that's gathering. Returns none if someone in it has that name.
+// Adds a player to the flock that's gathering. Returns none if someone in it has that name, or if
+// it's "nobody", which would make "Nobody wins!" of a win.
 pub fn Roost.join(edit self, edit tx: Tx, name: Name) -> PlayerId? {
+  if name.equals_no_case_ascii("nobody") { return none }
   if @waiting.any(other => other.name.equals_no_case_ascii(name)) { return none }
   id = PlayerId(@next_player)
   @next_player += 1
