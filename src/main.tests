@@ -1,6 +1,6 @@
 // These tests run the real main on a simulated network and clock.
 import tasks
-import server/scenarios { checkpoint, close, send_sigterm, wait, write_bytes }
+import server/scenarios { checkpoint, close, send_sigterm, wait, write_bytes, write_bytes_until }
 import ./narration { help }
 
 const greeting = "Clicks in the Cave. What is your name?\n"
@@ -9,10 +9,19 @@ fn welcome() -> Text {
   "{help()}A night has 4 rounds, and you have 60s for each turn.\n"
 }
 
-fn with_server(scenario: fn()) {
+fn with_server(rounds: Int = 4, turn_time: Duration = 60s, scenario: fn()) {
   scenarios.run(
     main,
-    settings: ["--listen", "127.0.0.1:8090", "--rounds", "4", "--seed", "3"],
+    settings: [
+      "--listen",
+      "127.0.0.1:8090",
+      "--rounds",
+      "{rounds}",
+      "--turn-time",
+      "{turn_time}",
+      "--seed",
+      "3",
+    ],
     scenario,
   )
 }
@@ -395,5 +404,28 @@ test "a player who reads nothing for a minute, with replies waiting, leaves" wit
     expect receive("bo") == ""
     wait(3s)
     expect receive("bo") == "ann leaves. At the entrance: bo.\nWaiting for a rival.\n"
+  })
+}
+
+const shutting_down = "The server is shutting down.\n"
+
+// Sends text, and returns all that arrives until the server closes the connection.
+fn read_to_end(connection: Str, text: Str = "") -> Text {
+  write_bytes_until(connection, text, 10s, _ => false).bytes().utf8_lossy()
+}
+
+test "a last move that's finished during a shutdown doesn't show the dawn to its mover alone"
+    with scenarios {
+  (before, pause, after) = each(("re", 500ms, "st\n"), ("", 5ms, "rest\n"))
+  with_server(rounds: 1, () => {
+    begin_night(["Ann", "Bo"])
+    _ = send("Ann", "rest\n")
+    _ = send("Bo", before)
+    (_, to_bo) = tasks.all(send_sigterm, () => {
+      _ = tasks.sleep(pause)
+      read_to_end("Bo", after)
+    })
+
+    expect (read_to_end("Ann"), to_bo) == (shutting_down, shutting_down)
   })
 }
