@@ -411,7 +411,7 @@ const shutting_down = "The server is shutting down.\n"
 
 // Sends text, and returns all that arrives until the server closes the connection.
 fn read_to_end(connection: Str, text: Str = "") -> Text {
-  write_bytes_until(connection, text, 10s, _ => false).bytes().utf8_lossy()
+  write_bytes_until(connection, text, 20s, _ => false).bytes().utf8_lossy()
 }
 
 test "a last move that's finished during a shutdown doesn't show the dawn to its mover alone"
@@ -427,5 +427,105 @@ test "a last move that's finished during a shutdown doesn't show the dawn to its
     })
 
     expect (read_to_end("Ann"), to_bo) == (shutting_down, shutting_down)
+  })
+}
+
+type LastTurn = moves | finishes_a_move | quits | hangs_up | runs_out_of_time | never_ends
+type Backlog = nothing | half_a_line | no_room_for_news | stuck_replies
+
+// What a player types, without reading, to leave the connection in that state.
+fn typed_for(backlog: Backlog) -> Text {
+  match backlog {
+    :nothing => ""
+    :half_a_line => "he"
+    :no_room_for_news => filler()
+    :stuck_replies => "help\n".repeat(94)
+  }
+}
+
+// Ends Bo's turn, and returns what he reads if he stays.
+fn end_turn(how: LastTurn) -> Text? {
+  match how {
+    :moves => return read_to_end("Bo", "rest\n")
+    :finishes_a_move => return read_to_end("Bo", "st\n")
+    :runs_out_of_time | :never_ends => return read_to_end("Bo")
+    :quits => _ = read_to_end("Bo", "quit\n")
+    :hangs_up => close("Bo")
+  }
+
+  none
+}
+
+// All that was read from the dawn on, or else the last line.
+fn ending_of(text: Str) -> Text {
+  if text.cut_text("Dawn.").1 is some(dawn) {
+    "Dawn.{dawn}"
+  } else {
+    "{text.lines().last() else ""}\n"
+  }
+}
+
+fn at<T>(time: MonotonicTime, act: fn() -> T) -> T {
+  _ = tasks.sleep(time - Clock.monotonic())
+  act()
+}
+
+// Bo has the last turn. Cy reads all along, and Ann catches up half a second after the signal.
+test "a night ends alike for all who stay, however and whenever its last turn meets a shutdown"
+    with scenarios {
+  (last_turn, backlog) = (each(LastTurn.all), each(Backlog.all))
+  signal_delay = each(-2s, -500ms, -5ms, -1ms, 0s, 1ms, 5ms, 500ms, 2s)  // after the turn's end
+  with_server(rounds: 1, turn_time: 10s, () => {
+    begin_night(["Ann", "Cy", "Bo"])
+    for name in ["Ann", "Cy"] { _ = send(name, "rest\n") }
+    turn_ends = Clock.monotonic() + (if last_turn is :runs_out_of_time { 10s } else { 5s })
+    _ = send("Bo", if last_turn is :finishes_a_move { "re" } else { "" })
+    _ = receive("Ann")
+    _ = write_bytes("Ann", typed_for(backlog), 0s)
+    (_, to_ann, to_cy, to_bo) = tasks.all(
+      () => at(turn_ends + signal_delay, () => {
+        since = checkpoint()
+        send_sigterm()
+        elapsed_ms = checkpoint().at - since.at
+        expect since.exit_codes() == [0] and elapsed_ms <= 4000
+      }),
+      () => at(turn_ends + signal_delay + 500ms, () => read_to_end("Ann")),
+      () => read_to_end("Cy"),
+      () => at(turn_ends, () => end_turn(last_turn)),
+    )
+
+    ending = ending_of(to_cy)
+    expect ending_of(to_ann) == ending
+    if to_bo is some(text) { expect ending_of(text) == ending }
+    if ending != shutting_down {
+      expect ending.ends_with("\nNobody nested, so nobody wins.\n")
+    }
+
+    if signal_delay == 2s and last_turn is not :never_ends { expect ending != shutting_down }
+  })
+}
+
+test "a night ends alike, in whatever order its last turn and a shutdown are handled"
+    with scenarios {
+  last_turn = each(LastTurn.moves, :quits, :hangs_up)
+  with_server(rounds: 1, () => {
+    begin_night(["Ann", "Cy", "Bo"])
+    for name in ["Ann", "Cy"] { _ = send(name, "rest\n") }
+    (_, to_bo) = simulate(only: [], () => tasks.all(send_sigterm, () => end_turn(last_turn)))
+    ending = ending_of(read_to_end("Cy"))
+    expect ending == shutting_down or ending.starts_with("Dawn.")
+    expect ending_of(read_to_end("Ann")) == ending
+    if to_bo is some(text) { expect ending_of(text) == ending }
+  })
+}
+
+// A connection holds 92 replies to `help`, so the server is stuck in the last of these.
+test "a dawn that's waiting for me isn't lost to a line that's too long" with scenarios {
+  with_server(rounds: 1, () => {
+    begin_night(["Ann", "Bo"])
+    _ = send("Ann", "rest\n")
+    _ = write_bytes("Ann", "help\n".repeat(93) + "e".repeat(300), 0s)
+    dawn = ending_of(read_to_end("Bo", "rest\n"))
+    expect dawn.starts_with("Dawn.") and ending_of(read_to_end("Ann")) == dawn
   })
 }
