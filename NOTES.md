@@ -13,6 +13,7 @@ None.
 7. Dawn always comes: a rival who goes silent or leaves can't hold up the night.
 8. If I stay, I get exactly one turn in each round, whoever leaves or runs out of time.
 9. Of any two birds that stay, the earlier seat moves first in odd rounds, and the later seat in even rounds.
+10. If a rival is shown the dawn of my night while I'm in it and reading, so am I.
 
 ## Other rules
 - A name is 1 to 16 ASCII letters or digits, and is unique among those who are waiting, whatever its case. `nobody`, in any case, is refused as if it were taken. A name can't be `chart`, `help` or `quit`, which work at the prompt for a name too. Any other line there that isn't a name, even a blank one, ends the connection, and so does a minute's silence.
@@ -30,4 +31,4 @@ None.
 - A lost connection ends a player's night, and there's no coming back to it.
 - A player who leaves keeps their nests, and can still win. The night goes on for whoever is left, even one bird.
 - A player who stops reading is disconnected, after a minute's stall, or a second after 64 KB of news is waiting or the server reads their `quit`. A `quit` that's queued behind replies that its sender isn't reading may wait out the minute.
-- Connections close at dawn. Nothing is saved, so stopping the server ends every night, unscored.
+- Connections close at dawn. Nothing is saved, so stopping the server ends every night, unscored, within 4 seconds. From then on a move is ignored, no turn runs out, and nobody is told who leaves. A dawn that had already come is still sent to everyone.

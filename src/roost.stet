@@ -2,6 +2,7 @@
 // each player has yet to be sent. A change runs on a draft, so one that panics changes nothing.
 import shared_state { SharedState, Table, Tx, Visitor }
 import tasks
+import server/listener
 import ./cave
 import ./game { Move }
 import ./narration
@@ -96,13 +97,19 @@ pub fn Roost.show_chart(edit self, edit tx: Tx, id: PlayerId) {
   @change_night_of(edit tx, id, night => night.show_chart(id))
 }
 
+// Whether a shutdown has begun to close connections. From then on, no move, time-out or departure
+// may end a turn, since the dawn that it brought would reach only those who were still connected.
+// Ask just before the change, with no wait between.
+pub fn is_closing() -> Bool { listener.is_draining() }
+
 // Runs until the server stops, and ends the turns that have taken too long.
 pub fn keep_time() {
   while tasks.sleep(tick) is :woke {
     for night_id in shared_state.read(Shared, state => state.late_nights(Clock.monotonic())) {
-      tasks.isolated(
-        () => shared_state.change(Shared, (state, tx) => state.time_out(edit tx, night_id))
-      ) catch why {
+      tasks.isolated(() => {
+        if is_closing() { return }
+        shared_state.change(Shared, (state, tx) => state.time_out(edit tx, night_id))
+      }) catch why {
         Log.line("couldn't end a late turn: {why}")
       }
     }
@@ -191,6 +198,8 @@ pub fn Roost.tell_last(edit self, edit tx: Tx, id: PlayerId, text: Str) {
 pub fn output_signal(id: PlayerId) -> tasks.Notify { output_added.derive(Int(id)) }
 
 pub fn Roost.has_output(self, id: PlayerId) -> Bool { @clients.at(id).outbox != Outbox {} }
+
+pub fn Roost.has_last_message(self, id: PlayerId) -> Bool { @clients.at(id).outbox.is_last }
 
 // Whether the player will be told nothing more, but still has a place in a flock.
 pub fn Roost.is_leaving(self, id: PlayerId) -> Bool {

@@ -22,6 +22,7 @@ pub const options: listener.Options = listener.Options {
 unique type Guest { id: PlayerId } cleanup leave(id)
 
 fn leave(id: PlayerId) {
+  if roost.is_closing() { return }
   shared_state.change(Shared, (state, tx) => state.leave(edit tx, id))
 }
 
@@ -38,13 +39,22 @@ fn converse(edit connection: listener.Connection, id: PlayerId) {
     if outbox.is_last { return }
 
     connection.mark_idle()
-    line = connection.read_line_or(
-      max_line_size,
-      roost.output_signal(id),
-      () => shared_state.read(Shared, state => state.has_output(id)),
-    ) else continue
+    line = read_line_or_news(edit connection, id) else continue
 
     if not line.trim().is_empty() { obey(id, line.utf8_lossy()) }
+  }
+}
+
+// Returns none if there's something to send first. A failed read doesn't cost the player a last
+// message that's already waiting, which may be the dawn.
+fn read_line_or_news(edit connection: listener.Connection, id: PlayerId) -> List<u8>? {
+  connection.read_line_or(
+    max_line_size,
+    roost.output_signal(id),
+    () => shared_state.read(Shared, state => state.has_output(id)),
+  ) catch reason {
+    if shared_state.read(Shared, state => state.has_last_message(id)) { return none }
+    fail reason
   }
 }
 
@@ -58,10 +68,11 @@ fn outwait_goodbye(id: PlayerId) {
 
 // Every reply goes through the outbox, so that it stays in order with the news of other players.
 fn obey(id: PlayerId, line: Str) {
+  is_closing = roost.is_closing()
   shared_state.change(Shared, (state, tx) => {
     parsed = command.parse(line) catch mistake { return state.tell(edit tx, id, "{mistake}\n") }
     match parsed {
-      :move(move) => state.play(edit tx, id, move)
+      :move(move) => if not is_closing { state.play(edit tx, id, move) }
       :start => state.start(edit tx, id)
       :chart => state.show_chart(edit tx, id)
       :help => state.tell(edit tx, id, narration.help())
