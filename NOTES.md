@@ -19,7 +19,7 @@ None.
 - A name is 1 to 16 ASCII letters or digits, and is unique among those who are waiting, whatever its case. `nobody`, in any case, is refused as if it were taken. A name can't be `chart`, `help` or `quit`, which work at the prompt for a name too. Any other line there that isn't a name, even a blank one, ends the connection, and so does a minute's silence.
 - There's one entrance, open to all, and anyone there may `start`. So a stranger can begin my night, and one person can take several seats.
 - Seats go by order of arrival, and so do the letters and the order of names at dusk and among ties at dawn.
-- The bird that ends a round also begins the next. Those are two turns: each is announced, has the full time, and is a miss of its own if it's missed.
+- The bird that ends a round also begins the next. Those are two turns: each is announced, has the full time, and is a miss of its own if it's missed. A move that comes too late for the first is played in the second.
 - Commands can be in either case. Once a player has a name, a blank line is ignored and an unknown command gets a hint. A line over 256 bytes ends the connection.
 - A route can be written as `e3 n2`, `eeenn` or `east 3 north 2`. One of more than six steps is refused, and a bump into rock uses up the turn.
 - Birds don't block or sense each other, and may share a spot. A bird that's on a ledge notices a rival nesting there.

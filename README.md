@@ -23,6 +23,9 @@ Don't use `--seed` for a contest: the map from one dawn gives away every night o
 
 ## Playing
 
+Odd rounds run from the first seat to the last, and even rounds run back, so the bird that ends one
+round begins the next.
+
 On your turn, do one of these. `chart`, `help` and `quit` work at any time, and cost no turn.
 
 | Move | What it does |
@@ -72,9 +75,9 @@ Moves, turns and scores:
 - A move is refused only out of turn, or for a nest that isn't on a free ledge. A refused move, or a
   look at your chart, changes nothing in the game and buys no time, and no rival is told of it.
 - No move removes a nest or changes its owner, and a nest is only added where its builder is.
-- Each bird that stays gets exactly one turn in each round, in the order of the seats, whoever
-  leaves or runs out of time. Every move and time-out brings dawn closer, and the turn never belongs
-  to a bird that has left.
+- Each bird that stays gets exactly one turn in each round, whoever leaves or runs out of time. Of
+  any two, the earlier seat moves first in odd rounds, and the later seat in even rounds. Every move
+  and time-out brings dawn closer, and the turn never belongs to a bird that has left.
 - A score is its bird's three best nests. The standings list every bird once, best first. The
   winners are the birds with the top score, unless nobody nested.
 

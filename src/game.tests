@@ -4,7 +4,7 @@ fn new_game(rows: [Str]) -> Game { Game(draw_cave(rows), 2, 100) }
 
 // The other bird rests until it's this one's turn.
 fn Game.make(edit self, seat: Seat, move: Move) -> Outcome {
-  if @turns.current != seat { _ = @play(1 - seat, :rest) }
+  while @turns.current != seat { _ = @play(1 - seat, :rest) }
   @play(seat, move)
 }
 
@@ -45,10 +45,10 @@ test "of two birds on one ledge, the first to build gets it" {
   expect game.play(1, east(1)) fails :not_your_turn
   _ = game.play(0, east(1))
   _ = game.play(1, east(1))
-  expect game.play(0, :nest) == :nested(7)
-  expect game.birds[1].chart[at(1, 0)] == :nest(0)
-  expect game.play(1, :nest) fails :ledge_taken
-  expect game.turns.current == 1
+  expect game.play(1, :nest) == :nested(7)
+  expect game.birds[0].chart[at(1, 0)] == :nest(1)
+  expect game.play(0, :nest) fails :ledge_taken
+  expect game.turns.current == 0
 }
 
 test "a nest that's built far off stays unknown until it's heard clearly" {

@@ -120,14 +120,12 @@ test "a night is played until dawn, and then the connections close" with scenari
     expect send("ann", "loud\n")
       .starts_with("Steps to the wall: north 1, east 2, south 2, west 9.\n")
     expect receive("bo").starts_with("You hear ann's loud click, right beside you.\n")
-    for line in ["fly e s e4", "fly e5", "nest"] {
-      _ = send("bo", "{line}\n")
-      _ = send("ann", "rest\n")
-    }
-
-    reply = write_bytes("bo", "rest\nrest\n", 1s)
+    _ = send("bo", "fly e s e4\nfly e5\n")
+    _ = send("ann", "rest\nrest\n")
+    _ = send("bo", "nest\nrest\n")
+    reply = write_bytes("ann", "rest\nrest\n", 1s)
     expect reply.bytes().ends_with("bo (B): 2\nann (A): 0\nbo wins!\n") and reply.is_closed()
-    expect write_bytes("ann", "", 1s).bytes().ends_with("bo wins!\n")
+    expect write_bytes("bo", "", 1s).bytes().ends_with("bo wins!\n")
   })
 }
 
@@ -191,11 +189,11 @@ test "a silent player's turn passes after a minute, and the third miss ends the 
     wait(6s)
     expect receive("bo") == "Round 1 of 4. Your turn, with a score of 0.\n"
     expect receive("ann") == "You ran out of time, so you rest.\nRound 1 of 4. Waiting for bo.\n"
-    for _ in 0..2 {
-      expect send("bo", "rest\n").starts_with("You rest.")
-      wait(62s)
-      expect receive("bo").contains("Your turn")
-    }
+    expect send("bo", "rest\nrest\n").count("You rest.") == 2
+    wait(62s)
+    expect receive("bo") == "Round 3 of 4. Waiting for ann.\n"
+    wait(61s)
+    expect receive("bo") == "ann has left the cave.\nRound 3 of 4. Your turn, with a score of 0.\n"
 
     reply = write_bytes("ann", "", 1s)
     expect reply.bytes().ends_with("You've missed 3 turns in a row. Goodbye.\n")
@@ -254,12 +252,13 @@ fn read_by_rivals(night: Str, secret: Str) -> (Text, Text) {
   _ = send(cy, "cy\nstart\n")
   _ = receive(bo)
   var to_bo = "", to_cy = ""
-  for (by_ann, by_bo) in [("fly e s e4", "fly e s e4"), ("fly e5", "rest"), (secret, "rest")] {
-    _ = send(ann, "{by_ann}\n")
-    to_bo.add(send(bo, "{by_bo}\n"))
-    to_cy.add(send(cy, "rest\n"))
-  }
-
+  _ = send(ann, "fly e s e4\n")
+  to_bo.add(send(bo, "fly e s e4\n"))
+  to_cy.add(send(cy, "rest\nrest\n"))
+  to_bo.add(send(bo, "rest\n"))
+  _ = send(ann, "fly e5\n{secret}\n")
+  to_bo.add(send(bo, "rest\n"))
+  to_cy.add(send(cy, "rest\n"))
   (to_bo, to_cy)
 }
 
@@ -527,5 +526,94 @@ test "a dawn that's waiting for me isn't lost to a line that's too long" with sc
     _ = write_bytes("Ann", "help\n".repeat(93) + "e".repeat(300), 0s)
     dawn = ending_of(read_to_end("Bo", "rest\n"))
     expect dawn.starts_with("Dawn.") and ending_of(read_to_end("Ann")) == dawn
+  })
+}
+
+// These players rest, one after another, and none of them is refused. Returns the last reply.
+fn rest_in_order(names: [Str]) -> Text {
+  var reply = ""
+  for name in names {
+    reply = send(name, "rest\n")
+    expect reply.contains("You rest.") and not reply.contains("It isn't your turn.")
+  }
+
+  reply
+}
+
+test "the order of turns reverses each round" with scenarios {
+  with_server(rounds: 3, () => {
+    begin_night(["Ann", "Bo", "Cy"])
+    expect rest_in_order(["Ann", "Bo", "Cy"])
+      .ends_with("Round 2 of 3. Your turn, with a score of 0.\n")
+    for name in ["Ann", "Bo"] {
+      expect receive(name).ends_with("Round 2 of 3. Waiting for Cy.\n")
+    }
+
+    expect send("Ann", "rest\n") == "It isn't your turn.\n"
+    expect rest_in_order(["Cy", "Bo", "Ann", "Ann", "Bo", "Cy"])
+      .ends_with("Ann (A): 0\nBo (B): 0\nCy (C): 0\nNobody nested, so nobody wins.\n")
+  })
+}
+
+test "a bird that quits between its two turns in a row is skipped" with scenarios {
+  with_server(rounds: 3, () => {
+    begin_night(["Ann", "Bo", "Cy"])
+    _ = rest_in_order(["Ann", "Bo", "Cy"])
+    _ = send("Cy", "quit\n")
+    expect receive("Bo")
+      .ends_with("Cy has left the cave.\nRound 2 of 3. Your turn, with a score of 0.\n")
+    expect rest_in_order(["Bo", "Ann", "Ann", "Bo"]).contains("Dawn.")
+  })
+}
+
+test "when the bird that would end a round has quit, the one before it begins the next"
+    with scenarios {
+  with_server(rounds: 3, () => {
+    begin_night(["Ann", "Bo", "Cy"])
+    _ = rest_in_order(["Ann", "Bo", "Cy", "Cy"])
+    _ = send("Ann", "quit\n")
+    expect rest_in_order(["Bo"]).ends_with("Round 3 of 3. Your turn, with a score of 0.\n")
+    expect rest_in_order(["Bo", "Cy"]).contains("Dawn.")
+  })
+}
+
+test "the later seat wins a dead heat for a ledge in an even round" with scenarios {
+  with_server(() => {
+    begin_night(["Ann", "Bo"])
+    _ = rest_in_order(["Ann", "Bo"])
+    for name in ["Bo", "Ann"] { _ = send(name, "fly eeseee\n") }
+    _ = send("Ann", "fly es\n")
+    expect send("Bo", "fly es\n")
+      .ends_with("You're on a free ledge worth 5.\nRound 4 of 4. Your turn, with a score of 0.\n")
+    _ = send("Bo", "nest\n")
+    expect receive("Ann")
+      .ends_with("You're at Bo's nest.\nRound 4 of 4. Your turn, with a score of 0.\n")
+    expect send("Ann", "nest\n") == "This ledge already has a nest. It's still your turn.\n"
+    expect send("Ann", "rest\n").ends_with("Bo (B): 5\nAnn (A): 0\nBo wins!\n")
+  })
+}
+
+test "each of two turns in a row has the full time, and is a miss of its own" with scenarios {
+  with_server(rounds: 6, turn_time: 10s, () => {
+    begin_night(["Ann", "Bo"])
+    _ = rest_in_order(["Ann"])
+    for _ in 0..2 {
+      wait(8s)
+      expect not rest_in_order(["Bo"]).contains("You ran out of time")
+    }
+
+    _ = rest_in_order(["Ann", "Ann"])
+    wait(11s)
+    expect receive("Ann") == "Round 4 of 6. Waiting for Bo.\n"
+    wait(11s)
+    expect receive("Ann") == "Round 4 of 6. Your turn, with a score of 0.\n"
+    _ = rest_in_order(["Ann", "Ann"])
+    to_bo = read_to_end("Bo")
+    expect to_bo.count("You ran out of time, so you rest.\n") == 2
+    expect to_bo.ends_with(
+      "Round 5 of 6. Your turn, with a score of 0.\nYou've missed 3 turns in a row. Goodbye.\n"
+    )
+    expect receive("Ann") == "Bo has left the cave.\nRound 6 of 6. Your turn, with a score of 0.\n"
+    expect rest_in_order(["Ann"]).contains("Dawn.")
   })
 }

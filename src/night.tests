@@ -47,22 +47,24 @@ test "a short night, as each player reads it" {
   night.play(bo, :click(:loud), now())
   expect night.told()
     == (
-      [
-        "You hear bo's loud click, from the west.",
-        "You're on a free ledge worth 7.",
-        "Round 2 of 3. Your turn, with a score of 0.",
-      ],
+      ["You hear bo's loud click, from the west.", "Round 2 of 3. Waiting for bo."],
       [
         "Steps to the wall: north 0, east 2, south 0, west 0.",
         "    ######",
         "  ##@ . ? ##",
         "    ######",
-        "Round 2 of 3. Waiting for ann.",
+        "Round 2 of 3. Your turn, with a score of 0.",
       ],
     )
 
-  night.play(ann, :nest, now())
   night.play(bo, :rest, now())
+  expect night.told()
+    == (
+      ["You're on a free ledge worth 7.", "Round 2 of 3. Your turn, with a score of 0."],
+      ["You rest.", "    ######", "  ##@ . ? ##", "    ######", "Round 2 of 3. Waiting for ann."],
+    )
+
+  night.play(ann, :nest, now())
   night.play(ann, :rest, now())
   _ = night.told()
   night.play(bo, :rest, now())
@@ -81,7 +83,7 @@ test "a short night, as each player reads it" {
 test "a listener is shown its chart when a scrap adds to it" {
   var night = new_night(["E.....", "#####.", "####3."], 9)
   night.play(ann, :fly([:east, :east, :east, :east, :east, :south]), now())
-  night.play(bo, :rest, now())
+  for _ in 0..2 { night.play(bo, :rest, now()) }
   _ = night.told()
   night.play(ann, :click(:soft), now())
   expect night.told().1 == [
@@ -89,7 +91,7 @@ test "a listener is shown its chart when a scrap adds to it" {
     "  @ . . . .",
     "",
     "          ?",
-    "Round 2 of 9. Your turn, with a score of 0.",
+    "Round 3 of 9. Waiting for ann.",
   ]
 }
 
@@ -98,10 +100,12 @@ fn told_to_distant_rival(moves: [Move]) -> List<Text> {
   var night = new_night(["E{".".repeat(23)}5.7..", "{"#".repeat(24)}.9..1"], 1000)
   far: Move = :fly(List.filled(6, Direction.east))
   for move in List.filled(4, far) + moves {
+    turns = night.game.turns
+
     // Flying west could bring her back within range.
     night.play(ann, if move is :fly(route) and route.has(:west) { :rest } else { move }, now())
-    night.play(ann, :rest, now())  // This is refused, unless her move was.
-    night.play(bo, :click(:loud), now())
+    if night.game.turns == turns { night.play(ann, :rest, now()) }  // Her move was refused.
+    while night.game.turns.current == 1 { night.play(bo, :click(:loud), now()) }
   }
 
   night.told().1
@@ -143,7 +147,7 @@ test "only turns that are missed in a row count against a player" {
   var night = new_night(["E"], 9)
   for is_missed in [true, true, false, true, true] {
     if is_missed { night.time_out(now()) } else { night.play(ann, :rest, now()) }
-    night.play(bo, :rest, now())
+    while night.game.turns.current == 1 { night.play(bo, :rest, now()) }
   }
 
   expect night.take_messages().all(message => not message.is_last)
@@ -151,6 +155,6 @@ test "only turns that are missed in a row count against a player" {
   expect night.told()
     == (
       ["You've missed 3 turns in a row. Goodbye."],
-      ["ann has left the cave.", "Round 6 of 9. Your turn, with a score of 0."],
+      ["ann has left the cave.", "Round 7 of 9. Your turn, with a score of 0."],
     )
 }

@@ -5,8 +5,8 @@ fn game_with_a_nest() -> Game {
   var game = Game(draw_cave(["E.7....8", "#3######"]), 2, 9)
   _ = game.play(0, :fly([:east]))
   _ = game.play(1, :fly([:east, :east]))
-  _ = game.play(0, :click(:loud))
   _ = game.play(1, :nest)
+  _ = game.play(0, :click(:loud))
   _ = game.play(0, :click(:soft))
   game
 }

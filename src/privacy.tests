@@ -23,10 +23,13 @@ fn watch(cave: Cave, flock_size: Int) -> Watched {
   }
 }
 
-// The bird rests if its move is refused.
-fn Watched.play(edit self, seat: Seat, move: Move) {
+fn Watched.mover(self) -> Seat { @night.game.turns.current else panic("the night is over") }
+
+// Takes the next turn. The bird rests if its move is refused.
+fn Watched.play(edit self, move: Move) {
+  (seat, turns) = (@mover(), @night.game.turns)
   @night.play(PlayerId(seat), move, Clock.monotonic())
-  if @night.game.turns.current == seat { @night.play(PlayerId(seat), :rest, Clock.monotonic()) }
+  if @night.game.turns == turns { @night.play(PlayerId(seat), :rest, Clock.monotonic()) }
   for message in @night.take_messages() { @read[Int(message.to)].add(message.text) }
 }
 
@@ -61,7 +64,7 @@ fn cave_that_fits(chart: Chart, entrance: Spot, edit rng: Rng) -> Cave {
 fn Watched.play_unheard(edit self, edit rng: Rng, me: Seat, rival: Seat, my_chart: Chart) {
   move = @pick_move(edit rng, rival)
   is_given_away = @would_hear(me, rival, move) or (move is :nest and my_chart.has(@spot(rival)))
-  @play(rival, if is_given_away { :rest } else { move })
+  @play(if is_given_away { :rest } else { move })
 }
 
 test "I read the same in any cave that fits my chart, whatever my rivals do unheard" (
@@ -74,11 +77,11 @@ test "I read the same in any cave that fits my chart, whatever my rivals do unhe
 
   // A night with resting rivals gives my moves, and all that they find.
   var quiet = watch(cave, flock_size), my_moves = List<Move>()
-  for turn in 0..rounds_played * flock_size {
-    seat = turn % flock_size
+  for _ in 0..rounds_played * flock_size {
+    seat = quiet.mover()
     move: Move = if seat == me { quiet.pick_move(edit rng, me) } else { :rest }
     if seat == me { my_moves.push(move) }
-    quiet.play(seat, move)
+    quiet.play(move)
   }
 
   found = quiet.night.game.birds[me].chart
@@ -91,9 +94,9 @@ test "I read the same in any cave that fits my chart, whatever my rivals do unhe
 
   var busy = watch(cave_that_fits(worths, cave.entrance, edit rng), flock_size)
   for turn in 0..rounds_played * flock_size {
-    seat = turn % flock_size
+    seat = busy.mover()
     if seat == me {
-      busy.play(me, my_moves[turn / flock_size])
+      busy.play(my_moves[turn / flock_size])
     } else {
       busy.play_unheard(edit rng, me, seat, found)
     }
@@ -110,15 +113,15 @@ fn replay_without_secrets(seed: Int, flock_size: Crowd) -> Int {
   var rng = random.new(seed), moves = List<Move>(), heard_by_others = 0
   (cave, me) = (caves.generate(rng.below(1 << 40)), rng.below(flock_size))
   var first = watch(cave, flock_size)
-  for turn in 0..rounds_played * flock_size {
-    seat = turn % flock_size
+  for _ in 0..rounds_played * flock_size {
+    seat = first.mover()
     move = first.pick_move(edit rng, seat)
     is_secret = move is :click(_) and not first.would_hear(me, seat, move)
     moves.push(if is_secret { :rest } else { move })
     listeners =
       List.filled_by(flock_size, other => other != seat and first.would_hear(other, seat, move))
     if is_secret and listeners.has(true) { heard_by_others += 1 }
-    first.play(seat, move)
+    first.play(move)
   }
 
   chart = first.night.game.birds[me].chart
@@ -128,7 +131,7 @@ fn replay_without_secrets(seed: Int, flock_size: Crowd) -> Int {
   }
 
   var second = watch(Cave(cave.passages, cave.entrance, ledges), flock_size)
-  for turn, move in moves { second.play(turn % flock_size, move) }
+  for move in moves { second.play(move) }
   expect second.read[me] == first.read[me]
   heard_by_others
 }
@@ -150,20 +153,9 @@ test "those nights have clicks that some birds hear and I don't" {
 fn read_of_far_click(rows: [Str], route: [Direction]) -> List<Text> {
   var watched = watch(draw_cave(rows), 3)
   east: Move = :fly(List.filled(6, Direction.east))
-  for turn, move in [
-    Move.rest,
-    east,
-    east,
-    :rest,
-    :rest,
-    :fly(copy route),
-    :rest,
-    :rest,
-    :click(:soft),
-  ] {
-    watched.play(turn % 3, move)
-  }
-
+  for move in [Move.rest, east, east] { watched.play(move) }
+  for move in [Move.fly(copy route), :rest, :rest] { watched.play(move) }  // from bird 2 back to 0
+  for move in [Move.rest, :rest, :click(:soft)] { watched.play(move) }
   watched.read
 }
 

@@ -50,9 +50,15 @@ pub type Referee {
 }
 
 pub fn Referee.new(take cave: Cave, names: [Text], rounds: Int) -> Referee {
+  var schedule = List<(Int, Int)>(), seats = List.filled_by(names.size, seat => seat)
+  for round in 1..=rounds {
+    for seat in seats { schedule.push((round, seat)) }
+    seats.reverse()
+  }
+
   var referee = Referee {
     flyers: names.map(name => Flyer { name, spot: cave.entrance }),
-    schedule: List.filled_by(rounds * names.size, i => (i / names.size + 1, i % names.size)),
+    schedule,
     cave,
     rounds,
   }

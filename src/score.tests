@@ -5,7 +5,7 @@ fn game_with(ledges: Str, builders: [Int]) -> Game {
   var game = Game(draw_cave(["E{ledges}"]), 3, 100)
   for builder in builders {
     for seat in 0..3 { _ = game.play(seat, :fly([:east])) }
-    for seat in 0..3 {
+    for seat in reverse 0..3 {
       _ = game.play(seat, if seat == builder { :nest } else { :rest })
     }
   }

@@ -1,4 +1,5 @@
-// Whose turn it is, from dusk until dawn.
+// Whose turn it is, from dusk until dawn. Odd rounds run from the first seat to the last, and even
+// rounds run back.
 import ./chart { Seat }
 
 pub const min_birds = 2
@@ -24,17 +25,22 @@ pub fn Turns.new(flock_size: FlockSize, last_round: Rounds) -> Turns {
   Turns { is_present: List.filled(flock_size, true), last_round }
 }
 
+// How many seats come before this one in the current round.
+pub spec fn Turns.place(self, seat: Int) -> Int {
+  if @round % 2 == 1 { seat } else { @is_present.size - 1 - seat }
+}
+
 // No more turns than this are left before dawn.
 pub spec fn Turns.left(self) -> Int {
   seat = @current else return 0
-  (@last_round - @round + 1) * @is_present.size - seat
+  (@last_round - @round + 1) * @is_present.size - @place(seat)
 }
 
 // How many turns a bird that's still present has had: one in each round that's over, and one in
 // this round if its seat has been passed. At dawn, that's one for every round of the night.
 pub spec fn Turns.had(self, seat: Int) -> Int {
   mover = @current else return @last_round
-  if seat < mover { @round } else { @round - 1 }
+  if @place(seat) < @place(mover) { @round } else { @round - 1 }
 }
 
 // Whether one turn was taken, by the bird whose turn it was, and no other bird lost or gained one.
@@ -87,10 +93,19 @@ fn turn_after(
   last_round: Rounds,
   seat: Seat,
 ) -> (Rounds, Seat?) {
-  for next in seat + 1..is_present.size {
-    if is_present[next] { return (round, next) }
+  if next_present(is_present, round, seat) is some(next) { return (round, next) }
+  if round < last_round and first_present(is_present, round + 1) is some(first) {
+    return (round + 1, first)
   }
 
-  if round < last_round and is_present.find(true) is some(first) { return (round + 1, first) }
   (round, none)
+}
+
+fn first_present(is_present: [Bool], round: Rounds) -> Seat? {
+  if round % 2 == 1 { is_present.find(true) } else { is_present.find_last_where(each => each) }
+}
+
+fn next_present(is_present: [Bool], round: Rounds, seat: Seat) -> Seat? {
+  if round % 2 == 0 { return is_present[..seat].find_last_where(each => each) }
+  is_present[seat + 1..].find(true).map(skipped => seat + 1 + skipped)
 }

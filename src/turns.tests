@@ -9,13 +9,13 @@ fn until_dawn(take turns: Turns) -> List<(Int, Int)> {
 }
 
 test "every seat gets one turn in each round" {
-  expect until_dawn(Turns(3, 2)) == [(1, 0), (1, 1), (1, 2), (2, 0), (2, 1), (2, 2)]
+  expect until_dawn(Turns(3, 2)) == [(1, 0), (1, 1), (1, 2), (2, 2), (2, 1), (2, 0)]
 }
 
 test "a player who leaves is skipped, and the others lose no turn" {
   var turns = Turns(3, 2)
   turns.leave(1)
-  expect until_dawn(turns) == [(1, 0), (1, 2), (2, 0), (2, 2)]
+  expect until_dawn(turns) == [(1, 0), (1, 2), (2, 2), (2, 0)]
   turns.leave(0)
   expect until_dawn(turns) == [(1, 2), (2, 2)]
   turns.leave(2)
@@ -41,7 +41,14 @@ test "whoever leaves, and whenever, each bird that stays moves once in every rou
   }
 
   order.append(until_dawn(turns))
-  expect order.is_sorted()
+  for i in 1..order.size {
+    ((last_round, last_seat), (round, seat)) = (order[i - 1], order[i])
+    expect last_round <= round
+    if last_round == round {
+      expect if round == 2 { seat < last_seat } else { last_seat < seat }
+    }
+  }
+
   for seat, has_stayed in turns.is_present {
     if has_stayed {
       expect order.filter(turn => turn.1 == seat).map(turn => turn.0) == [1, 2, 3]
