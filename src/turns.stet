@@ -43,6 +43,18 @@ pub spec fn Turns.had(self, seat: Int) -> Int {
   if @place(seat) < @place(mover) { @round } else { @round - 1 }
 }
 
+// Of two birds, the one that's ahead has had just one more turn. If that was its turn of an odd
+// round, it's the earlier seat, and otherwise it's the later. This is in terms of turns had, so it
+// doesn't take `place` on trust.
+pub proof fn first_to_move_alternates(turns: Turns, earlier: Seat, later: Seat) {
+  require earlier < later < turns.is_present.size
+
+  claim turns.had(earlier) <= turns.had(later)
+    or (turns.had(earlier) == turns.had(later) + 1 and turns.had(earlier) % 2 == 1)
+  claim turns.had(later) <= turns.had(earlier)
+    or (turns.had(later) == turns.had(earlier) + 1 and turns.had(later) % 2 == 0)
+}
+
 // Whether one turn was taken, by the bird whose turn it was, and no other bird lost or gained one.
 // So the turn can't skip a bird, come back early or jump to dawn.
 pub spec fn one_turn_passed(before: Turns, after: Turns) -> Bool {
