@@ -298,6 +298,9 @@ test "a player who is 64 KB behind isn't given a seat" with scenarios {
   })
 }
 
+// How many replies to `help` a connection holds.
+const helps_held = (64 << 10) / help().size
+
 // Lines whose replies fill a connection, with too little room left for a goodbye. With any more,
 // the server would wait before it had read what follows.
 fn filler() -> Text {
@@ -316,18 +319,17 @@ test "the turn passes on when its player quits with replies still unread" with s
   })
 }
 
-// A connection holds 92 replies to `help`. So these leave the server waiting for a line, or stuck
-// in a reply, in news or in the goodbye.
+// These leave the server waiting for a line, or stuck in a reply, in news or in the goodbye.
 test "a player who will be told nothing more leaves, wherever the connection is stuck"
     with scenarios {
-  lines = each("", filler(), "help\n".repeat(94), "help\n".repeat(500))
+  lines = each("", filler(), "help\n".repeat(helps_held + 2), "help\n".repeat(500))
   ending = each("", "he", "quit\n", "quit\nhe")
   with_server(() => {
     _ = join("ann")
     _ = join("bo")
     _ = receive("ann")
     _ = write_bytes("ann", lines + ending, 0s)
-    is_quit_read = ending.starts_with("quit") and lines.count("help") <= 92
+    is_quit_read = ending.starts_with("quit") and lines.count("help") <= helps_held
     news = crowd_the_entrance("bo", if is_quit_read { 0 } else { 130 << 10 })
     wait(2s)
     expect (news + receive("bo")).count("ann leaves.") == 1
@@ -336,7 +338,7 @@ test "a player who will be told nothing more leaves, wherever the connection is 
 }
 
 test "a player who pauses, but is under 64 KB behind, stays and misses nothing" with scenarios {
-  unread = each(0, 92, 94, 150, 500)
+  unread = each(0, helps_held, helps_held + 2, 150, 500)
   with_server(() => {
     _ = join("ann")
     _ = join("bo")
@@ -438,7 +440,7 @@ fn typed_for(backlog: Backlog) -> Text {
     :nothing => ""
     :half_a_line => "he"
     :no_room_for_news => filler()
-    :stuck_replies => "help\n".repeat(94)
+    :stuck_replies => "help\n".repeat(helps_held + 2)
   }
 }
 
@@ -518,12 +520,12 @@ test "a night ends alike, in whatever order its last turn and a shutdown are han
   })
 }
 
-// A connection holds 92 replies to `help`, so the server is stuck in the last of these.
+// The server is stuck in the last reply to `help` when dawn comes.
 test "a dawn that's waiting for me isn't lost to a line that's too long" with scenarios {
   with_server(rounds: 1, () => {
     begin_night(["Ann", "Bo"])
     _ = send("Ann", "rest\n")
-    _ = write_bytes("Ann", "help\n".repeat(93) + "e".repeat(300), 0s)
+    _ = write_bytes("Ann", "help\n".repeat(helps_held + 1) + "e".repeat(300), 0s)
     dawn = ending_of(read_to_end("Bo", "rest\n"))
     expect dawn.starts_with("Dawn.") and ending_of(read_to_end("Ann")) == dawn
   })

@@ -24,6 +24,7 @@ pub fn help() -> Text {
       nest        Build on the ledge that you're on, if it's free.
       rest        Do nothing.
     A rival who hears you gets a bearing, and may learn of the ledges near you.
+    The order of turns reverses each round.
     At any time: chart, help, quit. Before the night begins: start.
     {legend}
 

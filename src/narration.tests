@@ -5,3 +5,5 @@ test "a sound from opposite sides, or from three, names each one" {
   expect overheard_text("bo", :loud, [:north, :east, :south])
     == "You hear bo's loud click, from the north and east and south."
 }
+
+expect help().contains("\nThe order of turns reverses each round.\nAt any time")
