@@ -471,10 +471,11 @@ fn at<T>(time: MonotonicTime, act: fn() -> T) -> T {
   act()
 }
 
-// Bo has the last turn. Cy reads all along, and Ann catches up half a second after the signal.
+// Bo has the last turn. Ann catches up half a second after the signal. Cy may send a line just
+// after it, which has the server close that connection ahead of the others.
 test "a night ends alike for all who stay, however and whenever its last turn meets a shutdown"
     with scenarios {
-  (last_turn, backlog) = (each(LastTurn.all), each(Backlog.all))
+  (last_turn, backlog, by_cy) = (each(LastTurn.all), each(Backlog.all), each("", "chart\n"))
   signal_delay = each(-2s, -500ms, -5ms, -1ms, 0s, 1ms, 5ms, 500ms, 2s)  // after the turn's end
   with_server(rounds: 1, turn_time: 10s, () => {
     begin_night(["Ann", "Cy", "Bo"])
@@ -491,7 +492,7 @@ test "a night ends alike for all who stay, however and whenever its last turn me
         expect since.exit_codes() == [0] and elapsed_ms <= 4000
       }),
       () => at(turn_ends + signal_delay + 500ms, () => read_to_end("Ann")),
-      () => read_to_end("Cy"),
+      () => at(turn_ends + signal_delay + 50ms, () => read_to_end("Cy", by_cy)),
       () => at(turn_ends, () => end_turn(last_turn)),
     )
 
