@@ -107,7 +107,8 @@ and you can see how long a rival takes over a turn. These are only tested:
 - that the ranges are 10 and 22, and that a flight is at most 6 steps
 - that a cave has enough ledges, with better ones further in, and that each night gets a new one
 - that a late turn is ended when its time is up and no sooner, so that dawn does come
-- reading commands, gathering flocks and disconnections
+- that a night ends alike for all who are in it and reading, even as the server stops
+- reading commands, refusing names, gathering flocks and disconnections
 
 src/roost.tests compares every word of four nights at once with a plain referee, src/referee.tests.
 src/privacy.tests plays whole nights of three to five birds twice, changing what one of them can't
