@@ -10,14 +10,22 @@ None.
 4. Until dawn, a rival who can't hear me is sent nothing of where I am or what I did, except by finding my nests. This is about what is sent, and not when: how long a turn takes is no secret.
 5. Nobody moves out of turn or flies through rock, and a move that's refused costs me nothing.
 6. Nobody takes my nest, and the nests decide the score at dawn.
-7. Dawn always comes: a rival who goes silent or leaves can't hold up the night.
+7. If I stay, dawn always comes: a rival who goes silent or leaves can't hold up the night.
 8. If I stay, I get exactly one turn in each round, whoever leaves or runs out of time.
 9. Of any two birds that stay, the earlier seat moves first in odd rounds, and the later seat in even rounds.
 10. If a rival is shown the dawn of my night while I'm in it and reading, so am I.
+11. A wild bird can't cheat. If two nights have looked alike from its seat, it makes the same move in both, however the caves, the seeds or its rivals' places differ.
+12. If people took the wild birds' seats and typed the moves that are listed at dawn, I'd read the same from dusk to the verdict, but for the names and those lists.
+13. A night never waits on a wild bird, whoever leaves or runs out of time.
 
 ## Other rules
-- A name is 1 to 16 ASCII letters or digits, and is unique among those who are waiting, whatever its case. `nobody`, in any case, is refused as if it were taken. A name can't be `chart`, `help` or `quit`, which work at the prompt for a name too. Any other line there that isn't a name, even a blank one, ends the connection, and so does a minute's silence.
-- There's one entrance, open to all, and anyone there may `start`. So a stranger can begin my night, and one person can take several seats.
+- A person's name is 1 to 16 ASCII letters or digits, and is unique among those who are waiting, whatever its case. `nobody`, in any case, is refused as if it were taken. A name can't be `chart`, `help` or `quit`, which work at the prompt for a name too, but it can be `start`, `call` or `shoo`. Any other line there that isn't a name, even a blank one, ends the connection, and so does a minute's silence.
+- There's one entrance, open to all, and anyone there may `start`, `call` or `shoo`. So a stranger can begin my night or send away the bird that I called, and one person can take several seats.
+- A wild bird takes the lowest number that's free for its kind in its flock, and `shoo` sends away the one that came last. They all go when the last person leaves the entrance.
+- After dusk, `call` and `shoo` are refused and cost no turn. A `call` for anything but `bold` or `shy` gets its hint at any time, as a bad route does.
+- Over 24 rounds against one person who only rests, on seeds 1 to 100, a bold bird averages at least 19 points and a shy one 17, and neither ever scores 0.
+- With `--seed`, the same flock and the same moves by its people give the same night, whatever else the server is doing.
+- Wild birds don't hold up other nights noticeably. A thousand rounds with four of them, and a person who answers at once, take under 20 seconds.
 - Seats go by order of arrival, and so do the letters and the order of names at dusk and among ties at dawn.
 - The bird that ends a round also begins the next. Those are two turns: each is announced, has the full time, and is a miss of its own if it's missed. A move that comes too late for the first is played in the second.
 - Commands can be in either case. Once a player has a name, a blank line is ignored and an unknown command gets a hint. A line over 256 bytes ends the connection.
@@ -29,6 +37,7 @@ None.
 - A player who runs out of time rests, up to a second after the limit. The third miss in a row ends that player's connection.
 - Every player is told whose turn it is and who has left, however far off they are.
 - A lost connection ends a player's night, and there's no coming back to it.
-- A player who leaves keeps their nests, and can still win. The night goes on for whoever is left, even one bird.
+- A player who leaves keeps their nests, and can still win. The night goes on while a person is left in it, even alone. It ends, unscored, when the last person leaves or is dropped.
 - A player who stops reading is disconnected, after a minute's stall, or a second after 64 KB of news is waiting or the server reads their `quit`. A `quit` that's queued behind replies that its sender isn't reading may wait out the minute.
+- A dawn that lists wild birds' moves doesn't count toward those 64 KB, so it's sent whole however long the night was.
 - Connections close at dawn. Nothing is saved, so stopping the server ends every night, unscored, within 4 seconds. From then on a move is ignored, no turn runs out, and nobody is told who leaves. A dawn that had already come is still sent to everyone who reads it in that time.
