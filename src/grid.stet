@@ -32,6 +32,9 @@ pub fn Spot.step(self, direction: Direction) -> Spot {
   Spot { x: @x + direction.dx, y: @y + direction.dy }
 }
 
+// Where the spot is, counting from another.
+pub fn Spot.seen_from(self, origin: Spot) -> Spot { Spot { x: @x - origin.x, y: @y - origin.y } }
+
 pub fn Spot.neighbors(self) -> [Spot; 4] {
   claim every other: Spot { result.has(other) == are_neighbors(self, other) }
 

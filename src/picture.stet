@@ -73,6 +73,21 @@ fn lay_out(chart: Chart) -> Sheet {
   Sheet { corner: Spot { x: west, y: north }, rows }
 }
 
+// What a person can read from the picture of a bird's chart and the news of its perch. Unlike the
+// chart, it doesn't hold where in the cave the marks are, or the order in which they were made.
+// Its spots count columns and rows from the picture's corner.
+pub data View { rows: List<List<Mark?>>, here: Spot, entrance: Spot }
+
+pub fn view_of(bird: Bird, entrance: Spot) -> View {
+  Sheet { corner, rows } = lay_out(bird.chart)
+  View { rows, here: bird.spot.seen_from(corner), entrance: entrance.seen_from(corner) }
+}
+
+pub fn View.mark_at(self, spot: Spot) -> Mark? {
+  marks = try @rows.get(spot.y)
+  try marks.get(spot.x)
+}
+
 fn draw(sheet: Sheet, symbol_for: fn(Spot, Mark) -> Text) -> Text {
   var picture = ""
   for row, marks in sheet.rows {

@@ -1,0 +1,96 @@
+// How a wild bird chooses its move. Nothing here is given the cave or the game, or keeps anything
+// between turns, so a wild bird goes only by what a person in its seat would have read.
+import ./cave { Worth }
+import ./chart { Mark }
+import ./flight { Route, max_flight }
+import ./game { Move }
+import ./grid { Direction, Spot }
+import ./paths { Passages, distances }
+import ./picture { View }
+import ./score { scoring_nests }
+import ./sound { Click }
+
+pub table Kind | title: Str | click: Click {
+  bold         | "Bold"     | :loud
+  shy          | "Shy"      | :soft
+}
+
+// Until its last few turns, a bird flies past a ledge that's worth no more than this.
+const poor_worth = 3
+const last_few_turns = 8
+
+// What a bird could do at a spot, the worth of the nest that it hopes for by that, and how many
+// turns that nest would take once it's there.
+data Prospect { move: Move, worth: F64, turns: Int }
+
+// Goes for the prospect that adds the most to its score for each turn spent, and rests if none adds
+// anything before dawn. `nests` are those that count toward its score, best first, and `turns_left`
+// includes this turn.
+pub fn choose_move(kind: Kind, view: View, nests: [Worth], turns_left: Int) -> Move uses nothing {
+  passages = charted_passages(view)
+  steps_to = distances(passages, view.here, passages.size)
+  depths = distances(passages, view.entrance, passages.size)
+  to_beat = F64(worth_to_beat(nests, turns_left))
+  var goal = view.here, move_there = Move.rest, best_rate = 0.0
+  for spot, steps in steps_to {
+    for prospect in prospects_at(kind, view, spot, depths[spot]) {
+      turns = steps.ceil_div(max_flight) + prospect.turns
+      rate = (prospect.worth - to_beat) / F64(turns)
+      if turns <= turns_left and rate > best_rate {
+        (goal, move_there, best_rate) = (spot, prospect.move, rate)
+      }
+    }
+  }
+
+  if goal == view.here { move_there } else { :fly(route_toward(goal, steps_to)) }
+}
+
+fn worth_to_beat(nests: [Worth], turns_left: Int) -> Int {
+  displaced = if nests.size < scoring_nests { 0 } else { nests[scoring_nests - 1] }
+  if turns_left > last_few_turns { max(displaced, poor_worth) } else { displaced }
+}
+
+// A bird can nest on a ledge, or click at the chart's edge and then fly to what it finds. Its hopes
+// grow with the depth from the entrance. The numbers were found by trial.
+fn prospects_at(kind: Kind, view: View, spot: Spot, depth: Size) -> List<Prospect> {
+  guess = 4.0 + F64(depth) / 8.0
+  var prospects: List<Prospect> = match view.mark_at(spot) {
+    some(:ledge(worth)) => [Prospect { move: :nest, worth: F64(worth), turns: 1 }]
+    some(:faint_ledge) => [Prospect { move: :nest, worth: guess, turns: 1 }]
+    else => []
+  }
+
+  if spot.neighbors().any(neighbor => view.mark_at(neighbor) is none) {
+    prospects.push(Prospect { move: :click(kind.click), worth: guess + 1.0, turns: 3 })
+  }
+
+  prospects
+}
+
+fn charted_passages(view: View) -> Passages {
+  var passages = Passages()
+  for y, marks in view.rows {
+    for x, known in marks {
+      if known is some(mark) and mark is not :rock { passages.add(Spot { x, y }) }
+    }
+  }
+
+  passages
+}
+
+// As much of a shortest path to the goal as fits in one flight.
+fn route_toward(goal: Spot, steps_to: Map<Spot, Size>) -> Route {
+  var spot = goal, backward = List<Direction>()
+  for steps in reverse 0..steps_to[goal] {
+    direction = Direction.all.first_where(each => steps_to.get(step_back(spot, each)) == steps)
+      else panic("a shortest path comes through a neighbor")
+    backward.push(direction)
+    spot = step_back(spot, direction)
+  }
+
+  backward.reversed().first_items(max_flight)
+}
+
+fn step_back(spot: Spot, direction: Direction) -> Spot {
+  Spot { x: spot.x - direction.dx, y: spot.y - direction.dy }
+}
