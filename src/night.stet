@@ -1,4 +1,4 @@
-// One game and the people who play it. This decides who is told what. Its game is private, so other
+// One game and its players. This decides who is told what. Its game is private, so other
 // modules can only pass on its messages.
 part privacy, proofs/privacy
 
@@ -11,13 +11,14 @@ import ./grid { Direction, Spot, is_ahead }
 import ./narration { narrate }
 import ./news { News, Setting, is_heard, is_move_news, is_report, is_turn_news }
 import ./paths { Passages, is_within, within_more }
-import ./picture { draw_whole_cave, same_picture }
+import ./picture { draw_whole_cave, same_picture, view_of }
 import ./player { Player, PlayerId }
 import ./score { nests_worth, score_of, standings }
 import ./sound {
   Bearing, Click, arrives_from, echoes, is_in_scrap, is_open_ahead, is_wall_distance,
 }
 import ./turns { Rounds, Turns, one_bird_left, one_turn_passed }
+import ./wild { Kind, choose_move }
 
 // A player who misses this many turns in a row is taken out of the game.
 const max_missed_turns = 3
@@ -81,13 +82,25 @@ pub fn Night.new(
 }
 
 pub fn Night.is_over(self) -> Bool {
-  // A night isn't forgotten while a bird that stayed is still owed a turn, and isn't kept after.
-  claim result == every seat, is_present in @game.turns.is_present {
-    not is_present or @game.turns.had(seat) == @game.turns.last_round
+  // While a person stays, a night isn't forgotten if a bird that stayed is still owed a turn. It
+  // isn't kept after that, or for wild birds alone.
+  spec is_deserted = every seat, is_present in @game.turns.is_present {
+    not is_present or @players[seat].identity is :wild(_, _)
   }
 
-  @game.turns.current is none
+  claim result
+    == (is_deserted or every seat, is_present in @game.turns.is_present {
+      not is_present or @game.turns.had(seat) == @game.turns.last_round
+    })
+
+  for seat, each in @players {
+    if @game.turns.is_present[seat] and not each.is_wild() { return @game.turns.current is none }
+  }
+
+  true
 }
+
+pub fn Night.is_wild(self, id: PlayerId) -> Bool { @players[@seat_of(id)].is_wild() }
 
 // One message for each player who has news.
 pub fn Night.take_messages(edit self) -> List<Message> {
@@ -157,6 +170,20 @@ pub fn Night.play(edit self, id: PlayerId, move: Move, now: MonotonicTime) {
   }
 
   @open_turn(now)
+}
+
+// Wild birds move through `play`, as people do, until it's a person's turn or the night is over.
+pub fn Night.play_wild_turns(edit self, now: MonotonicTime) {
+  while not @is_over() and @game.turns.current is some(seat) {
+    :wild(kind, _) = @players[seat].identity else return
+    @play(@players[seat].id, wild_move(@game, seat, kind), now)
+  }
+}
+
+// This is all of the game that a wild bird is given.
+fn wild_move(game: Game, seat: Seat, kind: Kind) -> Move {
+  view = view_of(game.birds[seat], game.cave.entrance)
+  choose_move(kind, view, score_of(game, seat).nests, game.turns.last_round - game.turns.round + 1)
 }
 
 // What the bird that moved is told. It doesn't learn who heard its click.
@@ -306,7 +333,7 @@ fn Night.open_turn(edit self, now: MonotonicTime) {
 }
 
 fn Night.setting(self) -> Setting {
-  names = @players.map(each => Text(each.name))
+  names = @players.map(each => each.name())
   Setting { names, entrance: @game.cave.entrance, last_round: @game.turns.last_round }
 }
 

@@ -9,7 +9,7 @@ fn now() -> MonotonicTime { Clock.monotonic() }
 fn new_night(rows: [Str], rounds: Rounds) -> Night {
   Night(
     draw_cave(rows),
-    [Player { id: ann, name: "ann" }, Player { id: bo, name: "bo" }],
+    [Player { id: ann, identity: :person("ann") }, Player { id: bo, identity: :person("bo") }],
     rounds,
     now(),
   )
@@ -131,7 +131,7 @@ test "the night goes on without a player who leaves, and tells that player nothi
 test "only a new turn gets more time" {
   var night = Night(
     draw_cave(["E"]),
-    List.filled_by(3, i => Player { id: PlayerId(i), name: "b{i}" }),
+    List.filled_by(3, i => Player { id: PlayerId(i), identity: :person("b{i}") }),
     9,
     now(),
   )
@@ -157,4 +157,42 @@ test "only turns that are missed in a row count against a player" {
       ["You've missed 3 turns in a row. Goodbye."],
       ["ann has left the cave.", "Round 7 of 9. Your turn, with a score of 0."],
     )
+}
+
+fn night_with_wild_bird() -> Night {
+  players: List<Player> = [
+    Player { id: PlayerId(30), identity: :wild(:shy, 1) },
+    Player { id: ann, identity: :person("ann") },
+  ]
+
+  Night(draw_cave(["E.7"]), players, 3, now())
+}
+
+test "a wild bird's turns are announced and heard, and it can win" {
+  var night = night_with_wild_bird()
+  night.play_wild_turns(now())
+  expect night.told().0 == [
+    "Dusk. You're at the entrance, in the dark. The flock: Shy-1 (A), ann (B).",
+    "Round 1 of 3. Waiting for Shy-1.",
+    "You hear Shy-1's soft click, right beside you.",
+    "  @   ?",
+    "Round 1 of 3. Your turn, with a score of 0.",
+  ]
+
+  for _ in 0..3 {
+    night.play(ann, :rest, now())
+    night.play_wild_turns(now())
+  }
+
+  expect night.is_over()
+  expect night.told().0.last_items(3) == ["Shy-1 (A): 7", "ann (B): 0", "Shy-1 wins!"]
+}
+
+test "a night is over when its last person leaves, and the wild birds don't play on" {
+  var night = night_with_wild_bird()
+  night.play_wild_turns(now())
+  night.leave(ann, now())
+  turns = night.game.turns
+  night.play_wild_turns(now())
+  expect night.is_over() and night.game.turns == turns
 }

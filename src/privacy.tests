@@ -15,7 +15,11 @@ const rounds_played = 14
 data Watched { night: Night, read: List<Text>, bots: List<Bot> }
 
 fn watch(cave: Cave, flock_size: Int) -> Watched {
-  players = List.filled_by(flock_size, seat => Player { id: PlayerId(seat), name: "bird{seat}" })
+  players = List.filled_by(flock_size, seat => Player {
+    id: PlayerId(seat),
+    identity: :person("bird{seat}"),
+  })
+
   Watched {
     night: Night(cave, players, 100, Clock.monotonic()),
     read: List.filled(flock_size, ""),

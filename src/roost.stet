@@ -48,11 +48,11 @@ pub fn new(settings: Settings) -> SharedState<Roost> {
 // it's "nobody", which would make "Nobody wins!" of a win.
 pub fn Roost.join(edit self, edit tx: Tx, name: Name) -> PlayerId? {
   if name.equals_no_case_ascii("nobody") { return none }
-  if @waiting.any(other => other.name.equals_no_case_ascii(name)) { return none }
+  if @waiting.any(other => other.name().equals_no_case_ascii(name)) { return none }
   id = PlayerId(@next_player)
   @next_player += 1
   @clients.put(id, Client {})
-  @waiting.push(Player { id, name })
+  @waiting.push(Player { id, identity: :person(name) })
   @tell(edit tx, id, narration.help())
   @tell(
     edit tx,
@@ -69,7 +69,7 @@ pub fn Roost.leave(edit self, edit tx: Tx, id: PlayerId) {
     :waiting => {
       position = @waiting.find_where(other => other.id == id) else panic("the player isn't waiting")
       leaver = @waiting.remove(position)
-      @tell_waiting(edit tx, "{leaver.name} leaves.")
+      @tell_waiting(edit tx, "{leaver.name()} leaves.")
     }
     :playing(night_id) =>
       @change_night(edit tx, night_id, night => night.leave(id, Clock.monotonic()))
@@ -166,7 +166,7 @@ fn Roost.send_news(edit self, edit tx: Tx, night_id: NightId) {
 }
 
 fn Roost.tell_waiting(edit self, edit tx: Tx, news: Str) {
-  names = @waiting.map(other => other.name).join(", ")
+  names = @waiting.map(other => other.name()).join(", ")
   advice = if @waiting.size < min_birds {
     "Waiting for a rival.\n"
   } else if @waiting.size < max_birds {
