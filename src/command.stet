@@ -2,9 +2,10 @@
 import ./flight { Route, max_flight }
 import ./game { Move }
 import ./grid { Direction }
+import ./wild { Kind }
 
-pub type Command = move(Move) | start | chart | help | quit
-pub type BadCommand = unknown | bad_route | route_too_long
+pub type Command = move(Move) | start | call(Kind) | shoo | chart | help | quit
+pub type BadCommand = unknown | bad_route | route_too_long | bad_call
 
 pub BadCommand is Shown {
   fn text(self) -> Text {
@@ -12,6 +13,7 @@ pub BadCommand is Shown {
       :unknown => "That isn't a command. Type `help` for the list."
       :bad_route => "Give a route, such as `fly e3 n2`, `fly eeenn` or `fly east 3`."
       :route_too_long => "You can fly at most {max_flight} steps in a turn."
+      :bad_call => "Type `call bold` or `call shy`."
     }
   }
 }
@@ -26,6 +28,10 @@ pub fn parse(line: Str) -> Command {
     ["nest"] => :move(:nest)
     ["rest"] => :move(:rest)
     ["start"] => :start
+    ["call"] => :call(:bold)
+    ["call", kind] => :call(Kind.from_name(kind) else fail BadCommand.bad_call)
+    ["call", ..] => fail BadCommand.bad_call
+    ["shoo"] => :shoo
     ["chart"] => :chart
     ["help"] => :help
     ["quit"] => :quit

@@ -1,5 +1,7 @@
 expect parse(" SOFT ") == :move(:click(:soft))
 expect parse(each("", "soft now", "flye", "shout")) fails :unknown
+expect parse(each("call", "CALL Bold")) == :call(:bold) and parse("call  shy") == :call(:shy)
+expect parse(each("call owl", "call bold shy", "call Bold-1")) fails :bad_call
 
 test "a route can be written in several ways" {
   line = each("fly e3 n2", "fly eeenn", "fly E3N2", "fly east 3 north north", "fly e e 2\tn 2")

@@ -4,6 +4,7 @@ import server/scenarios { checkpoint, close, send_sigterm, wait, write_bytes, wr
 import ./narration { help }
 
 const greeting = "Clicks in the Cave. What is your name?\n"
+const wait_or_call = "Waiting for a rival. Type `call` for a wild one.\n"
 
 fn welcome() -> Text {
   "{help()}A night has 4 rounds, and you have 60s for each turn.\n"
@@ -46,7 +47,7 @@ test "those who wait see who arrives and who leaves" with scenarios {
   with_server(() => {
     expect receive("ann") == greeting
     expect send("ann", " ann\r\n")
-      == "{welcome()}ann arrives. At the entrance: ann.\nWaiting for a rival.\n"
+      == "{welcome()}ann arrives. At the entrance: ann.\n{wait_or_call}"
     wait(5m)
     _ = join("bo")
     expect receive("ann").starts_with("bo arrives. At the entrance: ann, bo.\n")
@@ -368,7 +369,7 @@ test "chart, help and quit work at any time, and rivals learn only of a player's
   (typed, chart, leaving) = each(
     ("", no_chart, ""),
     ("ann\n", no_chart, ""),
-    ("bo\n", no_chart, "bo leaves. At the entrance: ann.\nWaiting for a rival.\n"),
+    ("bo\n", no_chart, "bo leaves. At the entrance: ann.\n{wait_or_call}"),
     ("bo\nstart\n", "  @\n", gone),
   )
   (line, answer) =
@@ -404,7 +405,7 @@ test "a player who reads nothing for a minute, with replies waiting, leaves" wit
     wait(58s)
     expect receive("bo") == ""
     wait(3s)
-    expect receive("bo") == "ann leaves. At the entrance: bo.\nWaiting for a rival.\n"
+    expect receive("bo") == "ann leaves. At the entrance: bo.\n{wait_or_call}"
   })
 }
 
@@ -618,5 +619,106 @@ test "each of two turns in a row has the full time, and is a miss of its own" wi
     )
     expect receive("Ann") == "Bo has left the cave.\nRound 6 of 6. Your turn, with a score of 0.\n"
     expect rest_in_order(["Ann"]).contains("Dawn.")
+  })
+}
+
+test "someone who is alone can call a wild bird, and shoo it" with scenarios {
+  with_server(() => {
+    expect join("Ann").ends_with("Ann arrives. At the entrance: Ann.\n{wait_or_call}")
+    expect send("Ann", "shoo\n") == "There's no wild bird here.\n"
+    expect send("Ann", "call owl\ncall bold shy\n") == "Type `call bold` or `call shy`.\n".repeat(2)
+    expect send("Ann", "CALL\n").lines() == [
+      "Bold-1 arrives. At the entrance: Ann, Bold-1.",
+      "Type `start` to begin, or wait for more birds.",
+    ]
+    expect send("Ann", "shoo\n") == "Bold-1 leaves. At the entrance: Ann.\n{wait_or_call}"
+    expect send("Ann", "start\n") == "You need at least one rival.\n"
+  })
+}
+
+test "wild birds take the lowest free number and the next seat, until dusk" with scenarios {
+  with_server(() => {
+    _ = join("Ann")
+    expect send("Ann", "call shy\ncall bold\ncall shy\nshoo\n")
+      .contains("Shy-2 leaves. At the entrance: Ann, Shy-1, Bold-1.\n")
+    _ = join("Bo")
+    _ = receive("Ann")
+    dusk = """
+      Shy-2 arrives. At the entrance: Ann, Shy-1, Bold-1, Bo, Shy-2.
+      Dusk. You're at the entrance, in the dark. The flock: Ann (A), Shy-1 (B), Bold-1 (C), Bo (D), Shy-2 (E).
+      """
+    expect send("Bo", "call shy\n") == "{dusk}\nRound 1 of 4. Waiting for Ann.\n"
+    expect receive("Ann") == "{dusk}\nRound 1 of 4. Your turn, with a score of 0.\n"
+    expect send("Ann", "call\nshoo\n") == "The night has already begun.\n".repeat(2)
+    expect receive("Bo") == "" and send("Ann", "rest\n").starts_with("You rest.")
+  })
+}
+
+test "wild birds leave the entrance with the last person" with scenarios {
+  with_server(() => {
+    _ = send("Ann", "Ann\ncall\nquit\n")
+    expect join("Bo").ends_with("Bo arrives. At the entrance: Bo.\n{wait_or_call}")
+  })
+}
+
+test "a person can be called call or shoo, but not Bold-1" with scenarios {
+  with_server(() => {
+    expect join("Bold-1") == "{greeting}A name is 1 to 16 plain letters or digits. Goodbye.\n"
+    _ = join("shoo")
+    expect join("call").contains("call arrives. At the entrance: shoo, call.\n")
+  })
+}
+
+test "a wild bird in the first seat moves at dusk" with scenarios {
+  with_server(rounds: 24, () => {
+    _ = send("Ann", "Ann\ncall\n")
+    _ = join("Bo")
+    _ = send("Ann", "quit\n")
+    _ = receive("Bo")
+    expect send("Bo", "start\n").lines() == [
+      "Dusk. You're at the entrance, in the dark. The flock: Bold-1 (A), Bo (B).",
+      "Round 1 of 24. Waiting for Bold-1.",
+      "You hear Bold-1's loud click, right beside you.",
+      "Round 1 of 24. Your turn, with a score of 0.",
+    ]
+  })
+}
+
+test "a wild bird moves at once when a person quits or runs out of time" with scenarios {
+  with_server(rounds: 6, turn_time: 10s, () => {
+    _ = send("Ann", "Ann\ncall\n")
+    _ = send("Bo", "Bo\nstart\n")
+    _ = send("Ann", "quit\n")
+    expect receive("Bo").lines() == [
+      "Ann has left the cave.",
+      "Round 1 of 6. Waiting for Bold-1.",
+      "You hear Bold-1's loud click, right beside you.",
+      "Round 1 of 6. Your turn, with a score of 0.",
+    ]
+    wait(22s)
+    expect receive("Bo")
+        .lines()
+        .filter(line => not line.starts_with("You hear") and not line.starts_with(" "))
+      == [
+        "You ran out of time, so you rest.",
+        "Round 2 of 6. Your turn, with a score of 0.",
+        "You ran out of time, so you rest.",
+        "Round 2 of 6. Waiting for Bold-1.",
+        "Round 3 of 6. Waiting for Bold-1.",
+        "Round 3 of 6. Your turn, with a score of 0.",
+      ]
+    expect read_to_end("Bo") == "You've missed 3 turns in a row. Goodbye.\n"
+  })
+}
+
+test "of three who call at once, two get a wild bird, and all get one night" with scenarios {
+  with_server(() => {
+    names = ["Ann", "Bo", "Cy"]
+    for name in names { _ = join(name) }
+    replies = simulate(only: [], () => tasks.map(names, name => send(name, "call\n")))
+    texts = List.filled_by(3, i => replies[i] + receive(names[i]))
+    expect texts.all(text => text.count("Cy (C), Bold-1 (D), Bold-2 (E).\n") == 1)
+    expect texts.count(text => text.contains("The night has already begun.")) == 1
+    expect join("Di").contains("Di arrives. At the entrance: Di.\n")
   })
 }

@@ -12,6 +12,7 @@ import ./turns { Rounds }
 
 pub const goodbye = "Goodbye.\n"
 pub const too_early = "The night hasn't begun yet.\n"
+pub const too_late = "The night has already begun.\n"
 
 pub fn help() -> Text {
   (soft, loud) = (Click.soft, Click.loud)
@@ -26,6 +27,7 @@ pub fn help() -> Text {
     A rival who hears you gets a bearing, and may learn of the ledges near you.
     The order of turns reverses each round.
     At any time: chart, help, quit. Before the night begins: start.
+    At the entrance, `call bold` or `call shy` adds a wild rival. `shoo` removes one.
     {legend}
 
     """

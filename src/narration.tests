@@ -7,3 +7,7 @@ test "a sound from opposite sides, or from three, names each one" {
 }
 
 expect help().contains("\nThe order of turns reverses each round.\nAt any time")
+
+expect help().contains(
+  "begins: start.\nAt the entrance, `call bold` or `call shy` adds a wild rival. `shoo` removes one.\n"
+)

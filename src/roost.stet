@@ -9,6 +9,7 @@ import ./narration
 import ./night { Night }
 import ./player { Name, Player, PlayerId }
 import ./turns { Rounds, max_birds, min_birds }
+import ./wild { Kind }
 
 const max_outbox_size = 64 << 10  // A player who falls further behind than this is disconnected.
 const tick = 1s                   // A turn may run over its time by this much.
@@ -30,7 +31,7 @@ pub type Roost {
   settings: Settings,
   next_player: Int = 0,
   next_night: Int = 0,
-  clients: Table<PlayerId, Client> = Table(),
+  clients: Table<PlayerId, Client> = Table(),  // A wild bird has none.
   nights: Table<NightId, Night> = Table(),
   waiting: List<Player> = [],
 }
@@ -44,32 +45,66 @@ pub fn new(settings: Settings) -> SharedState<Roost> {
   shared_state.new(Roost { settings }, Roost.visit_tables)
 }
 
-// Adds a player to the flock that's gathering. Returns none if someone in it has that name, or if
+// Adds a person to the flock that's gathering. Returns none if someone in it has that name, or if
 // it's "nobody", which would make "Nobody wins!" of a win.
 pub fn Roost.join(edit self, edit tx: Tx, name: Name) -> PlayerId? {
   if name.equals_no_case_ascii("nobody") { return none }
   if @waiting.any(other => other.name().equals_no_case_ascii(name)) { return none }
-  id = PlayerId(@next_player)
-  @next_player += 1
+  id = @new_player_id()
   @clients.put(id, Client {})
-  @waiting.push(Player { id, identity: :person(name) })
   @tell(edit tx, id, narration.help())
   @tell(
     edit tx,
     id,
     "A night has {@settings.rounds.with_noun("round", "rounds")}, and you have {@settings.turn_time} for each turn.\n",
   )
-  @tell_waiting(edit tx, "{name} arrives.")
-  if @waiting.size == max_birds { @begin_night(edit tx) }
+  @arrive(edit tx, Player { id, identity: :person(name) })
   id
+}
+
+pub fn Roost.call(edit self, edit tx: Tx, caller: PlayerId, kind: Kind) {
+  if not @is_waiting(caller) { return @tell(edit tx, caller, narration.too_late) }
+  var number = 1
+  while @waiting.any(other => other.identity == :wild(kind, number)) { number += 1 }
+  id = @new_player_id()
+  @arrive(edit tx, Player { id, identity: :wild(kind, number) })
+}
+
+pub fn Roost.shoo(edit self, edit tx: Tx, id: PlayerId) {
+  if not @is_waiting(id) { return @tell(edit tx, id, narration.too_late) }
+  position = @waiting.find_last_where(other => other.is_wild())
+    else return @tell(edit tx, id, "There's no wild bird here.\n")
+  @depart(edit tx, position)
+}
+
+fn Roost.new_player_id(edit self) -> PlayerId {
+  @next_player += 1
+  PlayerId(@next_player - 1)
+}
+
+fn Roost.is_waiting(self, id: PlayerId) -> Bool { @clients.at(id).place is :waiting }
+
+fn Roost.arrive(edit self, edit tx: Tx, newcomer: Player) {
+  @waiting.push(newcomer)
+  @tell_waiting(edit tx, "{newcomer.name()} arrives.")
+  if @waiting.size == max_birds { @begin_night(edit tx) }
+}
+
+fn Roost.depart(edit self, edit tx: Tx, position: Size) {
+  leaver = @waiting.remove(position)
+  @tell_waiting(edit tx, "{leaver.name()} leaves.")
+  if @waiting_people().is_empty() { @waiting.clear() }
+}
+
+fn Roost.waiting_people(self) -> List<PlayerId> {
+  @waiting.filter(each => not each.is_wild()).map(each => each.id)
 }
 
 pub fn Roost.leave(edit self, edit tx: Tx, id: PlayerId) {
   match @clients.at(id).place {
     :waiting => {
       position = @waiting.find_where(other => other.id == id) else panic("the player isn't waiting")
-      leaver = @waiting.remove(position)
-      @tell_waiting(edit tx, "{leaver.name()} leaves.")
+      @depart(edit tx, position)
     }
     :playing(night_id) =>
       @change_night(edit tx, night_id, night => night.leave(id, Clock.monotonic()))
@@ -80,8 +115,8 @@ pub fn Roost.leave(edit self, edit tx: Tx, id: PlayerId) {
 }
 
 pub fn Roost.start(edit self, edit tx: Tx, id: PlayerId) {
-  if @clients.at(id).place is not :waiting {
-    @tell(edit tx, id, "The night has already begun.\n")
+  if not @is_waiting(id) {
+    @tell(edit tx, id, narration.too_late)
   } else if @waiting.size < min_birds {
     @tell(edit tx, id, "You need at least one rival.\n")
   } else {
@@ -131,11 +166,11 @@ fn Roost.time_out(edit self, edit tx: Tx, night_id: NightId) {
 fn Roost.begin_night(edit self, edit tx: Tx) {
   night_id = NightId(@next_night)
   @next_night += 1
+  for id in @waiting_people() { @clients.at_to_edit(id).place = :playing(night_id) }
   players = replace(edit @waiting, [])
-  for each in players { @clients.at_to_edit(each.id).place = :playing(night_id) }
   seed = @settings.seed else Random.below(Int.max_value())
   @nights.put(night_id, Night(cave.generate(seed), players, @settings.rounds, Clock.monotonic()))
-  @send_news(edit tx, night_id)
+  @carry_on(edit tx, night_id)
 }
 
 fn Roost.change_night_of(edit self, edit tx: Tx, id: PlayerId, change: fn(edit Night)) {
@@ -148,12 +183,15 @@ fn Roost.change_night_of(edit self, edit tx: Tx, id: PlayerId, change: fn(edit N
 
 fn Roost.change_night(edit self, edit tx: Tx, night_id: NightId, change: fn(edit Night)) {
   change(edit @nights.at_to_edit(night_id))
-  @send_news(edit tx, night_id)
+  @carry_on(edit tx, night_id)
 }
 
-// Delivers a night's messages, and forgets the night if it's over.
-fn Roost.send_news(edit self, edit tx: Tx, night_id: NightId) {
+// Follows whatever has happened in a night. It plays the wild birds' turns that have come, delivers
+// the people's messages, and forgets the night if it's over.
+fn Roost.carry_on(edit self, edit tx: Tx, night_id: NightId) {
+  @nights.at_to_edit(night_id).play_wild_turns(Clock.monotonic())
   for message in @nights.at_to_edit(night_id).take_messages() {
+    if @nights.at(night_id).is_wild(message.to) { continue }
     if message.is_last {
       @tell_last(edit tx, message.to, message.text)
       @clients.at_to_edit(message.to).place = :finished
@@ -168,15 +206,15 @@ fn Roost.send_news(edit self, edit tx: Tx, night_id: NightId) {
 fn Roost.tell_waiting(edit self, edit tx: Tx, news: Str) {
   names = @waiting.map(other => other.name()).join(", ")
   advice = if @waiting.size < min_birds {
-    "Waiting for a rival.\n"
+    "Waiting for a rival. Type `call` for a wild one.\n"
   } else if @waiting.size < max_birds {
     "Type `start` to begin, or wait for more birds.\n"
   } else {
     ""
   }
 
-  for other in copy @waiting {
-    @tell(edit tx, other.id, "{news} At the entrance: {names}.\n{advice}")
+  for id in @waiting_people() {
+    @tell(edit tx, id, "{news} At the entrance: {names}.\n{advice}")
   }
 }
 

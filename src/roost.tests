@@ -3,7 +3,16 @@ import ./bots { Bot }
 import ./referee { Referee }
 
 type Who = Int where 0 <= it < 7
-type Event = join | start(Who) | move(Who, Move) | chart(Who) | leave(Who) | time_out(Who)
+
+type Event =
+  | join
+  | call(Who, Kind)
+  | shoo(Who)
+  | start(Who)
+  | move(Who, Move)
+  | chart(Who)
+  | leave(Who)
+  | time_out(Who)
 
 fn new_roost() -> Roost {
   Roost { settings: Settings { rounds: 2, turn_time: 0s, seed: 1 } }
@@ -16,6 +25,8 @@ test "whatever players do, in any order, nothing is kept once they've all gone" 
   for number, event in [Event.join, :join, :start(0), :join] + events {
     match event {
       :join => online.push(state.join(edit tx, "bird{number}") else panic("the name is free"))
+      :call(who, kind) if who < online.size => state.call(edit tx, online[who], kind)
+      :shoo(who) if who < online.size => state.shoo(edit tx, online[who])
       :start(who) if who < online.size => state.start(edit tx, online[who])
       :move(who, move) if who < online.size => state.play(edit tx, online[who], move)
       :chart(who) if who < online.size => state.show_chart(edit tx, online[who])
@@ -174,4 +185,14 @@ test "a name is refused just when it could be read as a rival's, or as no bird's
     expect is_refused == (word == no_bird or names.has(word))
     expect players.all(player => state.has_output(player) != is_refused)
   }
+}
+
+test "nothing is kept of a night whose last person is dropped" {
+  var state = Roost { settings: Settings { rounds: 6, turn_time: 0s, seed: 1 } }
+  var tx = Tx.for_test()
+  id = state.join(edit tx, "ann") else panic("the name is free")
+  state.call(edit tx, id, :bold)
+  state.start(edit tx, id)
+  for _ in 0..3 { state.time_out(edit tx, NightId(0)) }
+  expect state.nights.is_empty() and not state.take_outbox(id).text.contains("Dawn.")
 }

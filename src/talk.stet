@@ -74,6 +74,8 @@ fn obey(id: PlayerId, line: Str) {
     match parsed {
       :move(move) => if not is_closing { state.play(edit tx, id, move) }
       :start => state.start(edit tx, id)
+      :call(kind) => state.call(edit tx, id, kind)
+      :shoo => state.shoo(edit tx, id)
       :chart => state.show_chart(edit tx, id)
       :help => state.tell(edit tx, id, narration.help())
       :quit => state.tell_last(edit tx, id, narration.goodbye)

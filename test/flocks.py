@@ -109,7 +109,7 @@ async def gather_flock(port, size):
     for number in range(size):
         reader, writer = await asyncio.open_connection("127.0.0.1", port)
         writer.write(f"bird{number}\r\n".encode())
-        await reader.readuntil(b"At the entrance")
+        await reader.readuntil(b"At the entrance:")
         birds.append((reader, writer))
     if size < 5:
         writer.write(b"start\r\n")
