@@ -39,6 +39,16 @@ pub fn parse(line: Str) -> Command {
   }
 }
 
+// A line that makes this move.
+pub fn spell(move: Move) -> Text {
+  match move {
+    :fly(route) => "fly {route.map(step => step.letter).utf8_lossy()}"
+    :click(click) => click.name
+    :nest => "nest"
+    :rest => "rest"
+  }
+}
+
 // A route is a series of legs, each a direction and perhaps a number of steps.
 fn parse_route(words: [Str]) -> Route {
   text = words.join(" ")

@@ -22,3 +22,9 @@ test "a route has one to six steps" {
 test "no route panics" (route: Text) {
   _ = parse("fly {route}") catch _ { return }
 }
+
+expect spell(:fly([:east, :east, :south, :west, :north])) == "fly eeswn"
+
+test "a move that's spelled out can be typed" (move: Move) {
+  expect parse(spell(move)) == :move(move)
+}

@@ -722,3 +722,60 @@ test "of three who call at once, two get a wild bird, and all get one night" wit
     expect join("Di").contains("Di arrives. At the entrance: Di.\n")
   })
 }
+
+// The moves that a dawn lists for this wild bird.
+fn listed_moves(text: Str, name: Str) -> List<Text> {
+  [list] = text.lines().filter_map(line => line.strip_prefix("{name} played: "))
+    else panic("there isn't just one list")
+  (list.strip_suffix(".") else panic("there's no full stop")).split_text(", ")
+    .map(move => copy move)
+}
+
+test "wild birds' moves are listed between the cave and the standings" with scenarios {
+  with_server(rounds: 1, () => {
+    text = read_to_end("Ann", "Ann\ncall\ncall shy\nstart\nrest\n")
+    expect text.contains(
+      "Round 1 of 1. Waiting for Bold-1.\nRound 1 of 1. Waiting for Shy-1.\nDawn."
+    )
+    ending = text.lines().last_items(7)
+    expect ending[0].ends_with("##")
+      and ending[1..] == [
+        "Bold-1 played: rest.",
+        "Shy-1 played: rest.",
+        "Ann (A): 0",
+        "Bold-1 (B): 0",
+        "Shy-1 (C): 0",
+        "Nobody nested, so nobody wins.",
+      ]
+  })
+}
+
+fn from_dusk(text: Str) -> Text { text.cut_text("Dusk.").1 else panic("dusk didn't fall") }
+
+test "a night with wild birds repeats, and reads the same if people type their moves"
+    with scenarios {
+  set_time_limit(120s)
+  with_server(rounds: 24, () => {
+    typed = "Ann\ncall\ncall shy\nstart\n{"rest\n".repeat(24)}"
+    first = read_to_end("first", typed)
+    (bold, shy) = (listed_moves(first, "Bold-1"), listed_moves(first, "Shy-1"))
+    expect bold.size == 24 and bold.has("loud") and not bold.has("soft")
+    expect shy.size == 24 and shy.has("soft") and not shy.has("loud")
+    expect read_to_end("second", typed) == first
+
+    for name in ["Ann", "Bo", "Cy"] { _ = join(name) }
+    var to_ann = send("Ann", "start\n")
+    for round in 0..24 {
+      turns: List<(Text, Text)> = [("Ann", "rest"), ("Bo", bold[round]), ("Cy", shy[round])]
+      for (name, move) in if round % 2 == 0 { turns } else { turns.reversed() } {
+        reply = send(name, "{move}\n")
+        expect not reply.contains("your turn.")
+        if name == "Ann" { to_ann.add(reply) }
+      }
+    }
+
+    renamed = from_dusk(first).replace("Bold-1", "Bo").replace("Shy-1", "Cy")
+    expect from_dusk(to_ann).lines()
+      == renamed.lines().filter(line => not line.contains(" played: "))
+  })
+}

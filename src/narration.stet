@@ -1,8 +1,9 @@
 // Puts the game into words. Nothing here is given the cave or the game, so the words can't tell a
 // player more than the news does.
 import ./chart { Mark, Seat }
+import ./command { spell }
 import ./flight { Flight, max_flight }
-import ./game { Refusal }
+import ./game { Move, Refusal }
 import ./grid { Direction }
 import ./news { News, Setting }
 import ./picture { draw_chart, legend, seat_letter }
@@ -50,7 +51,7 @@ pub fn narrate(news: News, setting: Setting) -> Text {
     :timed_out => "You ran out of time, so you rest.\n"
     :dropped(misses) => "You've missed {misses} turns in a row. Goodbye.\n"
     :left(seat) => "{names[seat]} has left the cave.\n"
-    :dawn(picture, scores) => dawn_text(picture, scores, names)
+    :dawn(picture, wild_moves, scores) => dawn_text(picture, wild_moves, scores, names)
   }
 }
 
@@ -111,8 +112,14 @@ fn score_text(score: Score) -> Text {
   "{score.points()} ({score.nests.map(worth => "{worth}").join(" + ")})"
 }
 
-fn dawn_text(picture: Str, scores: [Score], names: [Text]) -> Text {
+fn dawn_text(picture: Str, wild_moves: [List<Move>], scores: [Score], names: [Text]) -> Text {
   var text = "Dawn. Light fills the cave.\n{picture}"
+  for seat, moves in wild_moves {
+    if not moves.is_empty() {
+      text.add("{names[seat]} played: {moves.map(spell).join(", ")}.\n")
+    }
+  }
+
   for score in scores {
     text.add("{label(score.seat, names)}: {score_text(score)}\n")
   }

@@ -24,13 +24,13 @@ pub type News =
   | timed_out
   | dropped(misses: Size)
   | left(Seat)
-  | dawn(picture: Text, scores: List<Score>)
+  | dawn(picture: Text, wild_moves: List<List<Move>>, scores: List<Score>)
 
 // What every player of a night knows from its start.
 pub data Setting { names: List<Text>, entrance: Spot, last_round: Rounds }
 
 // Whether the player's night ends with this.
-pub fn News.is_last(self) -> Bool { self is :dropped(_) | :dawn(_, _) }
+pub fn News.is_last(self) -> Bool { self is :dropped(_) | :dawn(_, _, _) }
 
 // Whether this is the seat's news of the turn that's beginning, or of the dawn.
 pub spec fn is_turn_news(news: News, game: Game, seat: Int) -> Bool {
@@ -42,7 +42,7 @@ pub spec fn is_turn_news(news: News, game: Game, seat: Int) -> Bool {
       and is_earned(score, game)
     :waiting(round, mover) =>
       game.turns.current == mover and mover != seat and round == game.turns.round
-    :dawn(_, scores) => game.turns.current is none and are_standings(scores, game)
+    :dawn(_, _, scores) => game.turns.current is none and are_standings(scores, game)
     else => false
   }
 }

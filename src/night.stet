@@ -31,9 +31,10 @@ pub type Night {
   players: List<Player>,
   missed_turns: List<Size>,  // for each seat, since its last move
   turn_began: MonotonicTime,
-  unsent: List<List<News>>,  // for each seat
+  unsent: List<List<News>>,      // for each seat
+  wild_moves: List<List<Move>>,  // for each seat, and empty for a person's
 }
-  claim @game.birds.size == @players.size == @missed_turns.size == @unsent.size
+  claim @game.birds.size == @players.size == @missed_turns.size == @unsent.size == @wild_moves.size
 
 // Whether the player has been told news that passes the test, on top of what was unsent before. A
 // player who has left is told nothing.
@@ -72,6 +73,7 @@ pub fn Night.new(
     game: Game(cave, players.size, rounds),
     missed_turns: List.filled(players.size, 0),
     unsent: List.filled(players.size, []),
+    wild_moves: List.filled(players.size, []),
     players,
     turn_began: now,
   }
@@ -129,7 +131,7 @@ pub fn Night.take_messages(edit self) -> List<Message> {
 fn message_of(to: PlayerId, news: [News], setting: Setting) -> Message {
   // My news is addressed to me, and only dawn or being dropped ends my night.
   claim result.to == to
-  claim result.is_last == any item in news { item is :dropped(_) | :dawn(_, _) }
+  claim result.is_last == any item in news { item is :dropped(_) | :dawn(_, _, _) }
 
   text = news.map(item => narrate(item, setting)).join("")
   Message { to, text, is_last: news.any(item => item.is_last()) }
@@ -163,6 +165,7 @@ pub fn Night.play(edit self, id: PlayerId, move: Move, now: MonotonicTime) {
   (mover, before) = (@seat_of(id), @game.birds)
   outcome = @game.play(mover, move) catch refusal { return @tell(mover, :refused(refusal)) }
   @missed_turns[mover] = 0
+  if @players[mover].is_wild() { @wild_moves[mover].push(move) }
   @tell(mover, report(outcome))
   @tell(mover, :chart(@game.birds[mover]))
   if move is :click(click) and outcome is :clicked(_, bearings) {
@@ -322,8 +325,9 @@ fn Night.open_turn(edit self, now: MonotonicTime) {
   claim @has_told(old self, (news, seat) => news.size == 1 and is_turn_news(news[0], @game, seat))
 
   @turn_began = now
-  mover = @game.turns.current
-    else return @tell_all(:dawn(draw_whole_cave(@game.cave, @game.nests), standings(@game)))
+  mover = @game.turns.current else return @tell_all(
+    :dawn(draw_whole_cave(@game.cave, @game.nests), @wild_moves, standings(@game))
+  )
 
   (round, bird) = (@game.turns.round, @game.birds[mover])
   prompt: News = :your_turn(round, bird.chart[bird.spot], score_of(@game, mover))
