@@ -39,5 +39,5 @@ None.
 - A lost connection ends a player's night, and there's no coming back to it.
 - A player who leaves keeps their nests, and can still win. The night goes on while a person is left in it, even alone. It ends, unscored, when the last person leaves or is dropped.
 - A player who stops reading is disconnected, after a minute's stall, or a second after 64 KB of news is waiting or the server reads their `quit`. A `quit` that's queued behind replies that its sender isn't reading may wait out the minute.
-- A dawn that lists wild birds' moves doesn't count toward those 64 KB, so it's sent whole however long the night was.
+- In a night with wild birds, the news that ends it doesn't count toward those 64 KB, so its dawn is sent whole however long the night was.
 - Connections close at dawn. Nothing is saved, so stopping the server ends every night, unscored, within 4 seconds. From then on a move is ignored, no turn runs out, and nobody is told who leaves. A dawn that had already come is still sent to everyone who reads it in that time.

@@ -102,6 +102,8 @@ pub fn Night.is_over(self) -> Bool {
   true
 }
 
+pub fn Night.has_wild_birds(self) -> Bool { @players.any(each => each.is_wild()) }
+
 pub fn Night.is_wild(self, id: PlayerId) -> Bool { @players[@seat_of(id)].is_wild() }
 
 // One message for each player who has news.

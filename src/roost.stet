@@ -193,7 +193,9 @@ fn Roost.carry_on(edit self, edit tx: Tx, night_id: NightId) {
   for message in @nights.at_to_edit(night_id).take_messages() {
     if @nights.at(night_id).is_wild(message.to) { continue }
     if message.is_last {
-      @tell_last(edit tx, message.to, message.text)
+      // Wild birds' moves can make a dawn long, and that doesn't mean that its reader is behind.
+      is_limited = not @nights.at(night_id).has_wild_birds()
+      @tell_last(edit tx, message.to, message.text, is_limited)
       @clients.at_to_edit(message.to).place = :finished
     } else {
       @tell(edit tx, message.to, message.text)
@@ -218,17 +220,17 @@ fn Roost.tell_waiting(edit self, edit tx: Tx, news: Str) {
   }
 }
 
-pub fn Roost.tell(edit self, edit tx: Tx, id: PlayerId, text: Str) {
+pub fn Roost.tell(edit self, edit tx: Tx, id: PlayerId, text: Str, is_limited: Bool = true) {
   edit outbox = @clients.at_to_edit(id).outbox
   if outbox.is_last { return }
-  outbox.is_last = outbox.text.size + text.size > max_outbox_size
+  outbox.is_last = is_limited and outbox.text.size + text.size > max_outbox_size
   outbox.text.add(if outbox.is_last { "You fell too far behind.\n" } else { text })
   tx.wake_all(output_signal(id))
 }
 
 // The connection ends once this has been sent.
-pub fn Roost.tell_last(edit self, edit tx: Tx, id: PlayerId, text: Str) {
-  @tell(edit tx, id, text)
+pub fn Roost.tell_last(edit self, edit tx: Tx, id: PlayerId, text: Str, is_limited: Bool = true) {
+  @tell(edit tx, id, text, is_limited)
   @clients.at_to_edit(id).outbox.is_last = true
 }
 

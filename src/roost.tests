@@ -196,3 +196,16 @@ test "nothing is kept of a night whose last person is dropped" {
   for _ in 0..3 { state.time_out(edit tx, NightId(0)) }
   expect state.nights.is_empty() and not state.take_outbox(id).text.contains("Dawn.")
 }
+
+test "a dawn with wild birds is sent whole, even if it overfills the outbox" {
+  var state = new_roost(), tx = Tx.for_test()
+  id = state.join(edit tx, "ann") else panic("the name is free")
+  for _ in 0..4 { state.call(edit tx, id, :bold) }
+  state.play(edit tx, id, :rest)
+  _ = state.take_outbox(id)
+  state.tell(edit tx, id, "x".repeat(max_outbox_size))
+  state.play(edit tx, id, :rest)
+  outbox = state.take_outbox(id)
+  expect outbox.is_last and outbox.text.count(" played: ") == 4
+  expect outbox.text.ends_with("Nobody nested, so nobody wins.\n")
+}
