@@ -39,7 +39,10 @@ pub data Flyer {
   unread: Text = "",
   misses: Int = 0,
   has_left: Bool = false,
+  moves: List<Text> = [],
 }
+
+pub fn Flyer.is_wild(self) -> Bool { @name.has('-') }
 
 pub type Referee {
   pub cave: Cave,
@@ -97,8 +100,19 @@ pub fn Referee.play(edit self, seat: Int, move: Move) {
 
   @show_chart(seat)
   @flyers[seat].misses = 0
+  @flyers[seat].moves.push(move_text(move))
   @schedule.remove(0)
   @open_turn()
+}
+
+fn move_text(move: Move) -> Text {
+  match move {
+    :fly(route) => "fly {route.map(step => sides[Int(step)].0[..1]).join("")}"
+    :click(:soft) => "soft"
+    :click(:loud) => "loud"
+    :nest => "nest"
+    :rest => "rest"
+  }
 }
 
 pub fn Referee.time_out(edit self) {
@@ -117,6 +131,7 @@ pub fn Referee.time_out(edit self) {
 pub fn Referee.leave(edit self, seat: Int) {
   had_turn = @mover() == seat
   @flyers[seat].has_left = true
+  if @flyers.all(flyer => flyer.has_left or flyer.is_wild()) { return @schedule.clear() }
   @schedule.retain(turn => turn.1 != seat)
   @tell_all("{@flyers[seat].name} has left the cave.\n")
   if had_turn { @open_turn() }
@@ -213,6 +228,12 @@ fn Referee.announce_dawn(edit self) {
   for spot, _ in steps_from(@cave.passages, @cave.entrance) { whole[spot] = @symbol(spot) }
   for spot, _ in @nests { whole[spot] = "{whole[spot]}{@cave.ledges[spot]}" }
   @tell_all("Dawn. Light fills the cave.\n{picture(whole)}")
+  for flyer in copy @flyers {
+    if flyer.is_wild() {
+      @tell_all("{flyer.name} played: {flyer.moves.join(", ")}.\n")
+    }
+  }
+
   var is_top = true
   for points in reverse 0..=27 {
     for seat in 0..@flyers.size {

@@ -1,5 +1,6 @@
 import random { Rng }
 import ./bots { Bot }
+import ./reader { move_from_words }
 import ./referee { Referee }
 
 type Who = Int where 0 <= it < 7
@@ -52,18 +53,30 @@ test "an outbox that nobody reads stops growing, and ends its connection" {
 // One of the roost's nights, with a referee that's given the same moves.
 data Mirror { id: NightId, players: List<PlayerId>, bots: List<Bot>, referee: Referee }
 
-fn Roost.begin_mirror(edit self, edit tx: Tx, flock_size: Int, seed: Int) -> Mirror {
+// `flock` has the kind of each wild bird, and none for each person. It begins with a person.
+fn Roost.begin_mirror(edit self, edit tx: Tx, flock: [Kind?], seed: Int) -> Mirror {
   @settings.seed = seed
   id = NightId(@next_night)
-  names = List.filled_by(flock_size, seat => "bird{seat}of{flock_size}")
-  players = names.map(name => @join(edit tx, name) else panic("the name is free"))
-  if flock_size < max_birds { @start(edit tx, players[0]) }
+  var names = List<Text>(), players = List<PlayerId>()
+  for seat, wild in flock {
+    players.push(PlayerId(@next_player))
+    if wild is some(kind) {
+      names.push("{kind.title}-{flock[..seat + 1].count(other => other == kind)}")
+      @call(edit tx, players[0], kind)
+    } else {
+      names.push("bird{seat}of{flock.size}")
+      expect @join(edit tx, names[seat]) == players[seat]
+    }
+  }
+
+  if flock.size < max_birds { @start(edit tx, players[0]) }
   var referee = Referee(cave.generate(seed), names, @settings.rounds)
   for seat, player in players {
+    if flock[seat] is not none { continue }  // A wild bird has no outbox.
     expect @take_outbox(player).text.ends_with(replace(edit referee.flyers[seat].unread, ""))
   }
 
-  Mirror { id, players, bots: List.filled(flock_size, Bot {}), referee }
+  Mirror { id, players, bots: List.filled(flock.size, Bot {}), referee }
 }
 
 // Something happens in both. Mostly, the bird whose turn it is moves, but a sleepy one seldom does.
@@ -71,7 +84,7 @@ fn Roost.act(edit self, edit tx: Tx, edit mirror: Mirror, edit rng: Rng, sleepy_
   mover = mirror.referee.mover() else return
   seat = if rng.chance(0.85) { mover } else { rng.below(mirror.players.size) }
   (player, flyer) = (mirror.players[seat], mirror.referee.flyers[seat])
-  if flyer.has_left { return }
+  if flyer.has_left or flyer.is_wild() { return }
   if rng.chance(if mover == sleepy_seat { 0.5 } else { 0.02 }) {
     @time_out(edit tx, mirror.id)
     mirror.referee.time_out()
@@ -86,13 +99,35 @@ fn Roost.act(edit self, edit tx: Tx, edit mirror: Mirror, edit rng: Rng, sleepy_
     @play(edit tx, player, move)
     mirror.referee.play(seat, move)
   }
+
+  play_from_words(edit mirror.referee)
+}
+
+// The referee's wild birds know only the words that it has sent to their seats.
+fn play_from_words(edit referee: Referee) {
+  while referee.mover() is some(seat) and referee.flyers[seat].is_wild() {
+    kind: Kind = if referee.flyers[seat].name.starts_with("Bold") { :bold } else { :shy }
+    referee.play(seat, move_from_words(kind, referee.flyers[seat].unread))
+  }
+}
+
+fn pick_flock(edit rng: Rng, size: Int, has_wild_birds: Bool) -> List<Kind?> {
+  List.filled_by(size, seat => if has_wild_birds and seat > 0 {
+    Kind.all.get(rng.below(3))
+  } else {
+    none
+  })
 }
 
 // Plays nights of two to five birds side by side until dawn, and returns all that was read.
-fn refereed_nights(seed: Int) -> Text {
+fn refereed_nights(seed: Int, has_wild_birds: Bool = false) -> Text {
   var state = Roost { settings: Settings { rounds: 20, turn_time: 0s, seed: none } }
   var tx = Tx.for_test(), rng = random.new(seed), read = ""
-  var mirrors = [2, 3, 4, 5].map(size => state.begin_mirror(edit tx, size, rng.below(1 << 40)))
+  var mirrors = [2, 3, 4, 5].map(size => {
+    flock = pick_flock(edit rng, size, has_wild_birds)
+    state.begin_mirror(edit tx, flock, rng.below(1 << 40))
+  })
+
   while not state.nights.is_empty() {
     state.act(edit tx, edit mirrors[rng.below(4)], edit rng, sleepy_seat: 2)
     for edit mirror in mirrors {
@@ -116,6 +151,13 @@ test "each player of four nights at once reads just what the referee says" (seed
   _ = refereed_nights(seed)
 }
 
+test "wild birds play at once, by the same rules, and go only by what a person would read" (
+  seed: Int,
+) {
+  set_time_limit(120s)
+  _ = refereed_nights(seed, has_wild_birds: true)
+}
+
 test "the refereed nights reach every kind of news" {
   set_time_limit(120s)
   read = List.filled_by(12, seed => refereed_nights(seed)).join("")
@@ -123,6 +165,16 @@ test "the refereed nights reach every kind of news" {
     "north-east", "north-west", "south-east", "south-west", "right beside you",
     "You bump", "and bump", "isn't your turn", "no ledge here", "already has a nest", "'s nest",
     "free ledge", "ran out of time", "missed 3 turns", "has left", "wins!", "share the win",
+  ].filter(words => not read.contains(words))
+  expect missing == []
+}
+
+test "the refereed nights with wild birds reach dawn, and have people who leave or miss turns" {
+  set_time_limit(120s)
+  read = List.filled_by(6, seed => refereed_nights(seed, has_wild_birds: true)).join("")
+  missing = [
+    "Bold-2 played", "Shy-2 played", "-1 wins!", "-1's nest", "-1's soft click", "-1's loud click",
+    "ran out of time", "missed 3 turns", "has left",
   ].filter(words => not read.contains(words))
   expect missing == []
 }
