@@ -35,6 +35,13 @@ pub type Night {
   wild_moves: List<List<Move>>,  // for each seat, and empty for a person's
 }
   claim @game.birds.size == @players.size == @missed_turns.size == @unsent.size == @wild_moves.size
+  claim have_own_ids(@players)
+
+spec fn have_own_ids(players: [Player]) -> Bool {
+  every seat, each in players {
+    every earlier in 0..seat { players[earlier].id != each.id }
+  }
+}
 
 // Whether the player has been told news that passes the test, on top of what was unsent before. A
 // player who has left is told nothing.
@@ -62,6 +69,10 @@ pub fn Night.new(
   rounds: Rounds,
   now: MonotonicTime,
 ) -> Night {
+  require every seat, each in players {
+    every earlier in 0..seat { players[earlier].id != each.id }
+  }
+
   claim result.game.is_at_dusk() and identical(result.game.cave, cave)
   claim result.missed_turns == List.filled(players.size, 0) and result.turn_began == now
   claim result.players == players and result.game.turns.last_round == rounds
@@ -177,9 +188,30 @@ pub fn Night.play(edit self, id: PlayerId, move: Move, now: MonotonicTime) {
   @open_turn(now)
 }
 
+// Whether nobody has left, no person has lost or missed a turn, and any new turn begins now.
+spec fn Night.spares_people(self, before: Night, now: MonotonicTime) -> Bool {
+  @players == before.players
+    and @game.turns.is_present == before.game.turns.is_present
+    and (@turn_began == now or identical(self, before))
+    and every seat, each in @players {
+      if each.identity is :person(_) and @game.turns.is_present[seat] {
+        @game.turns.had(seat) == before.game.turns.had(seat)
+          and @missed_turns[seat] == before.missed_turns[seat]
+      }
+    }
+}
+
 // Wild birds move through `play`, as people do, until it's a person's turn or the night is over.
 pub fn Night.play_wild_turns(edit self, now: MonotonicTime) {
+  // The night isn't left waiting on a wild bird.
+  claim terminates
+  claim @is_over() or (@game.turns.current is some(seat) and @players[seat].identity is :person(_))
+  claim @spares_people(old self, now)
+
   while not @is_over() and @game.turns.current is some(seat) {
+    invariant @spares_people(old self, now)
+    decreases @game.turns.left()
+
     :wild(kind, _) = @players[seat].identity else return
     @play(@players[seat].id, wild_move(@game, seat, kind), now)
   }
@@ -187,6 +219,9 @@ pub fn Night.play_wild_turns(edit self, now: MonotonicTime) {
 
 // This is all of the game that a wild bird is given.
 fn wild_move(game: Game, seat: Seat, kind: Kind) -> Move {
+  claim if game.turns.current == seat { game.refusal(seat, result) is none }
+  claim result != :click(if kind is :bold { :soft } else { :loud })
+
   view = view_of(game.birds[seat], game.cave.entrance)
   choose_move(kind, view, score_of(game, seat).nests, game.turns.last_round - game.turns.round + 1)
 }

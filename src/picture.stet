@@ -79,6 +79,8 @@ fn lay_out(chart: Chart) -> Sheet {
 pub data View { rows: List<List<Mark?>>, here: Spot, entrance: Spot }
 
 pub fn view_of(bird: Bird, entrance: Spot) -> View {
+  claim result.mark_at(result.here) == bird.chart.get(bird.spot)
+
   Sheet { corner, rows } = lay_out(bird.chart)
   View { rows, here: bird.spot.seen_from(corner), entrance: entrance.seen_from(corner) }
 }

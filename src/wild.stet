@@ -23,17 +23,34 @@ const last_few_turns = 8
 // turns that nest would take once it's there.
 data Prospect { move: Move, worth: F64, turns: Int }
 
+// A bold bird clicks only loudly, and a shy one only softly. Neither tries to nest but on a ledge
+// that it takes to be free.
+pub spec fn is_fitting(move: Move, kind: Kind, perch: Mark?) -> Bool {
+  match move {
+    :click(:loud) => kind is :bold
+    :click(:soft) => kind is :shy
+    :nest => perch is some(:ledge(_) | :faint_ledge)
+    :fly(_) | :rest => true
+  }
+}
+
 // Goes for the prospect that adds the most to its score for each turn spent, and rests if none adds
 // anything before dawn. `nests` are those that count toward its score, best first, and `turns_left`
 // includes this turn.
 pub fn choose_move(kind: Kind, view: View, nests: [Worth], turns_left: Int) -> Move uses nothing {
+  claim is_fitting(result, kind, view.mark_at(view.here))
+
   passages = charted_passages(view)
   steps_to = distances(passages, view.here, passages.size)
   depths = distances(passages, view.entrance, passages.size)
   to_beat = F64(worth_to_beat(nests, turns_left))
   var goal = view.here, move_there = Move.rest, best_rate = 0.0
   for spot, steps in steps_to {
+    invariant is_fitting(move_there, kind, view.mark_at(goal))
+
     for prospect in prospects_at(kind, view, spot, depths[spot]) {
+      invariant is_fitting(move_there, kind, view.mark_at(goal))
+
       turns = steps.ceil_div(max_flight) + prospect.turns
       rate = (prospect.worth - to_beat) / F64(turns)
       if turns <= turns_left and rate > best_rate {
@@ -53,6 +70,8 @@ fn worth_to_beat(nests: [Worth], turns_left: Int) -> Int {
 // A bird can nest on a ledge, or click at the chart's edge and then fly to what it finds. Its hopes
 // grow with the depth from the entrance. The numbers were found by trial.
 fn prospects_at(kind: Kind, view: View, spot: Spot, depth: Size) -> List<Prospect> {
+  claim every prospect in result { is_fitting(prospect.move, kind, view.mark_at(spot)) }
+
   guess = 4.0 + F64(depth) / 8.0
   var prospects: List<Prospect> = match view.mark_at(spot) {
     some(:ledge(worth)) => [Prospect { move: :nest, worth: F64(worth), turns: 1 }]
