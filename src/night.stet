@@ -11,7 +11,7 @@ import ./grid { Direction, Spot, is_ahead }
 import ./narration { narrate }
 import ./news { News, Setting, is_heard, is_move_news, is_report, is_turn_news }
 import ./paths { Passages, is_within, within_more }
-import ./picture { draw_whole_cave, same_picture, view_of }
+import ./picture { chart_alike, draw_whole_cave, same_picture, same_view, view_of }
 import ./player { Player, PlayerId }
 import ./score { nests_worth, score_of, standings }
 import ./sound {

@@ -132,3 +132,52 @@ pub proof fn same_picture(a: Bird, b: Bird, entrance: Spot) {
     same_sheet(sheet_a, sheet_b, a.chart, b.chart)
   }
 }
+
+// Whether one chart is the other, moved this far east and south.
+spec fn is_shifted(a: Chart, b: Chart, east: Int, south: Int) -> Bool {
+  (every from, mark in a {
+    any to, other in b {
+      to.x == from.x + east and to.y == from.y + south and other == mark
+    }
+  })
+    and every to, _ in b {
+      any from, _ in a { to.x == from.x + east and to.y == from.y + south }
+    }
+}
+
+// Whether two birds and their marks are in the same places, counting from each cave's entrance.
+pub spec fn chart_alike(a: Bird, b: Bird, entrance_a: Spot, entrance_b: Spot) -> Bool {
+  (east, south) = (entrance_b.x - entrance_a.x, entrance_b.y - entrance_a.y)
+  b.spot.x == a.spot.x + east
+    and b.spot.y == a.spot.y + south
+    and is_shifted(a.chart, b.chart, east, south)
+}
+
+proof fn shifted_sheet(a: Sheet, b: Sheet, chart_a: Chart, chart_b: Chart, east: Int, south: Int) {
+  require is_shifted(chart_a, chart_b, east, south), a.shows(chart_a), b.shows(chart_b)
+  claim b.corner.x == a.corner.x + east and b.corner.y == a.corner.y + south
+  claim identical(a.rows, b.rows)
+
+  prove b.corner.x == a.corner.x + east and b.corner.y == a.corner.y + south
+  prove a.width() == b.width() and a.rows.size == b.rows.size
+  prove every row in 0..a.rows.size { a.rows[row] == b.rows[row] }
+}
+
+// A view doesn't tell where in the cave a chart lies, or the order of its marks.
+pub proof fn same_view(a: Bird, b: Bird, entrance_a: Spot, entrance_b: Spot) {
+  require chart_alike(a, b, entrance_a, entrance_b)
+  claim if view_of(a, entrance_a) returns view_a and view_of(b, entrance_b) returns view_b {
+    identical(view_a, view_b)
+  }
+
+  if lay_out(a.chart) returns sheet_a and lay_out(b.chart) returns sheet_b {
+    shifted_sheet(
+      sheet_a,
+      sheet_b,
+      a.chart,
+      b.chart,
+      entrance_b.x - entrance_a.x,
+      entrance_b.y - entrance_a.y,
+    )
+  }
+}
