@@ -75,6 +75,7 @@ pub fn Night.new(
 
   claim result.game.is_at_dusk() and identical(result.game.cave, cave)
   claim result.missed_turns == List.filled(players.size, 0) and result.turn_began == now
+  claim every moves in result.wild_moves { moves.is_empty() }
   claim result.players == players and result.game.turns.last_round == rounds
   claim every seat, news in result.unsent {
     news.size == 2 and news[0] is :dusk and is_turn_news(news[1], result.game, seat)
@@ -173,6 +174,17 @@ pub fn Night.play(edit self, id: PlayerId, move: Move, now: MonotonicTime) {
           first => is_move_news(first, old @game, @game, player, move, seat),
         )
       })
+  }
+
+  // Each move that a wild bird makes is kept for the dawn, and no person's is.
+  spec is_kept =
+    (old @game).refusal(player, move) is none and (old @players)[player].identity is :wild(_, _)
+  claim every seat, moves in old @wild_moves {
+    if is_kept and seat == player {
+      @wild_moves[seat] == moves + [move]
+    } else {
+      @wild_moves[seat] == moves
+    }
   }
 
   (mover, before) = (@seat_of(id), @game.birds)
@@ -275,6 +287,7 @@ pub fn Night.time_out(edit self, now: MonotonicTime) {
     and identical(@game.nests, old @game.nests)
     and identical(@game.birds, old @game.birds)
   claim @players == old @players and @turn_began == now
+  claim @wild_moves == old @wild_moves
 
   // The player rests, which to rivals reads like any other silent move, or is dropped.
   claim if old @game.turns.current is some(late) {
@@ -334,6 +347,7 @@ pub fn Night.leave(edit self, id: PlayerId, now: MonotonicTime) {
     and identical(@game.nests, old @game.nests)
     and identical(@game.birds, old @game.birds)
   claim @players == old @players and @missed_turns == old @missed_turns
+  claim @wild_moves == old @wild_moves
 
   // The others are told who left. Only if it was that player's turn does a new one begin.
   claim if old @game.turns.current == leaver {
@@ -360,6 +374,9 @@ fn Night.vacate(edit self, seat: Seat, now: MonotonicTime) {
 fn Night.open_turn(edit self, now: MonotonicTime) {
   claim identical(self, Night { ..old self, unsent: @unsent, turn_began: now })
   claim @has_told(old self, (news, seat) => news.size == 1 and is_turn_news(news[0], @game, seat))
+  claim if @game.turns.current is none {
+    @has_told(old self, (news, _) => news is [:dawn(_, listed, _)] and listed == @wild_moves)
+  }
 
   @turn_began = now
   mover = @game.turns.current else return @tell_all(
