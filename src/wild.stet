@@ -49,8 +49,6 @@ pub fn choose_move(kind: Kind, view: View, nests: [Worth], turns_left: Int) -> M
     invariant is_fitting(move_there, kind, view.mark_at(goal))
 
     for prospect in prospects_at(kind, view, spot, depths[spot]) {
-      invariant is_fitting(move_there, kind, view.mark_at(goal))
-
       turns = steps.ceil_div(max_flight) + prospect.turns
       rate = (prospect.worth - to_beat) / F64(turns)
       if turns <= turns_left and rate > best_rate {
