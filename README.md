@@ -11,7 +11,7 @@ you the walls also tells the rivals nearby something.
 
 Each player connects with any line client, such as `nc 127.0.0.1 9000`, and types a name. Anyone who
 is waiting may type `start` once there are two, and a fifth arrival starts the night at once. Those
-who come later gather for another night, which runs alongside.
+who come later gather for another night, which runs alongside. To play alone, `call` a wild bird.
 
 | Option | Default | |
 |-|-|-|
@@ -56,6 +56,21 @@ With `--seed 3`, the first player's `soft` gives this:
 `@` is you, `.` a passage, `##` rock, `^` the entrance, `?` a ledge, a digit a ledge's worth, and
 `A` to `E` a bird's nest. North is up, and what's blank is unknown.
 
+## Wild birds
+
+At the entrance, `call bold` (or just `call`) and `call shy` each add a rival that the server plays,
+named `Bold-1`, `Shy-1` and so on. `shoo` sends away the one that came last. They take seats as
+people do, play by the same rules, and move at once. A bold one clicks only loudly, and a shy one
+only softly.
+
+A wild bird goes only by what a person in its seat would have read. It heads for the ledge, or the
+edge of its chart, that promises the most for the turns that it would take, and rests if nothing
+promises a better score by dawn. Against a person who only rests, over 24 rounds on seeds 1 to 100,
+a bold one averages 20.7 points and a shy one 18.3. At dawn, each one's moves are listed as you
+could have typed them:
+
+    Bold-1 played: loud, fly eeseee, fly es, nest.
+
 ## What's proved
 
 The cave and its sounds:
@@ -98,6 +113,17 @@ What a player is sent:
     worths and nests that a loud click leaves out
   - after anyone looks at a chart, leaves or runs out of time, or a rival's move is refused
 
+All of that holds for flocks with wild birds too. Of the wild birds themselves:
+
+- A wild bird's move depends only on its kind, the round, the night's length, what its own nests are
+  worth, and its own spot and chart as seen from the entrance. Where those are alike it makes the
+  same move, however the caves or its rivals differ, and in whatever order its marks were made.
+- Its move is never refused. A bold one never clicks softly, and a shy one never loudly.
+- Playing the wild birds' turns comes to an end, at a person's turn or with the night over. It takes
+  no bird out of the night and costs no person a turn, and the next turn's time starts afresh.
+- A night is over just when every bird that stayed has had all its turns, or no person is left.
+- The lists for dawn hold every move that each wild bird made, in order, and no move of a person's.
+
 The proofs cover src/night.stet and the modules below it, and end at the messages that it hands
 over. They're about calls that return, so they don't rule out a panic. They say nothing of timing,
 and you can see how long a rival takes over a turn. These are only tested:
@@ -108,12 +134,18 @@ and you can see how long a rival takes over a turn. These are only tested:
 - that a cave has enough ledges, with better ones further in, and that each night gets a new one
 - that a late turn is ended when its time is up and no sooner, so that dawn does come
 - that a night ends alike for all who are in it and reading, even as the server stops
-- reading commands, refusing names, gathering flocks and disconnections
+- that the wild birds' turns are played after everything that happens in a night
+- that all that a wild bird goes by can be read from the words for its seat
+- that people who typed the listed moves would give you the same night, and that a seed repeats it
+- how well wild birds score, how quickly they play, and that a long dawn is sent whole
+- reading commands, refusing names, gathering flocks, calling and shooing, and disconnections
 
 src/roost.tests compares every word of four nights at once with a plain referee, src/referee.tests.
+Its wild birds play as people do, from just the words that they're sent (src/reader.tests).
 src/privacy.tests plays whole nights of three to five birds twice, changing what one of them can't
 know. src/main.tests runs the server on a simulated network. In test/flocks.py, bots play forty
 nights at once against the built server, and check their charts and scores against the cave at dawn.
+test/long_night.py times a thousand rounds with four wild birds.
 
 ## The code
 
@@ -122,7 +154,8 @@ nights at once against the built server, and check their charts and scores again
 | grid, paths, digging, cave | the cave, and shortest paths through it |
 | sound, flight, chart, bird | what a bird hears, touches and knows |
 | turns, game, score | the rules |
+| wild | how a wild bird chooses its move |
 | news, night | who is told what |
-| privacy, proofs/privacy | the proof that nobody is told more, and its lemmas |
+| privacy, proofs/privacy | the proof that nobody is told more and no wild bird cheats, and its lemmas |
 | command, picture, narration, player | what players type, and the words and pictures that they read |
 | roost, talk, main | the shared state, the connections and the options |
