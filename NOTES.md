@@ -1,7 +1,7 @@
 # Notes
 
 ## Open questions
-None.
+- Should `ledges` leave out a ledge whose nest I haven't found? The request for it says to leave out those that have a nest, but that would tell me where a rival nested unheard, against rule 4. So such a ledge stays listed until my chart shows the nest. Dropping it sooner would mean changing rule 4.
 
 ## Rules that must always hold
 1. Sound never passes through rock. I hear a click when the shortest open path to me is within the click's range, and at no other time.
@@ -17,9 +17,11 @@ None.
 11. A wild bird can't cheat. If two nights have looked alike from its seat, it makes the same move in both, however the caves, the seeds or its rivals' places differ.
 12. If people took the wild birds' seats and typed the moves that are listed at dawn, I'd read the same from dusk to the verdict, but for the names and those lists.
 13. A night never waits on a wild bird, whoever leaves or runs out of time.
+14. If I fly a route from `ledges` as it's written, I end on that ledge in that many steps, and never bump into rock.
+15. Asking for `ledges` costs no turn, buys no time and changes nothing in the game.
 
 ## Other rules
-- A person's name is 1 to 16 ASCII letters or digits, and is unique among those who are waiting, whatever its case. `nobody`, in any case, is refused as if it were taken. A name can't be `chart`, `help` or `quit`, which work at the prompt for a name too, but it can be `start`, `call` or `shoo`. Any other line there that isn't a name, even a blank one, ends the connection, and so does a minute's silence.
+- A person's name is 1 to 16 ASCII letters or digits, and is unique among those who are waiting, whatever its case. `nobody`, in any case, is refused as if it were taken. A name can't be `chart`, `help` or `quit`, which work at the prompt for a name too, but it can be `start`, `call`, `shoo` or `ledges`. Any other line there that isn't a name, even a blank one, ends the connection, and so does a minute's silence.
 - There's one entrance, open to all, and anyone there may `start`, `call` or `shoo`. So a stranger can begin my night or send away the bird that I called, and one person can take several seats.
 - A wild bird takes the lowest number that's free for its kind in its flock, and `shoo` sends away the one that came last. They all go when the last person leaves the entrance.
 - After dusk, `call` and `shoo` are refused and cost no turn. A `call` for anything but `bold` or `shy` gets its hint at any time, as a bad route does.
@@ -30,6 +32,8 @@ None.
 - The bird that ends a round also begins the next. Those are two turns: each is announced, has the full time, and is a miss of its own if it's missed. A move that comes too late for the first is played in the second.
 - Commands can be in either case. Once a player has a name, a blank line is ignored and an unknown command gets a hint. A line over 256 bytes ends the connection.
 - A route can be written as `e3 n2`, `eeenn` or `east 3 north 2`. One of more than six steps is refused, and a bump into rock uses up the turn.
+- A route from `ledges` keeps to the spots that my chart shows as open, ledges and nests among them, since a way through the blank would tell me of passages that I haven't heard. So the cave may have a shorter one, and "no route" means none on my chart.
+- Where routes to a ledge are equally short, each step prefers north, then east, south and west. The ledges with the fewest steps come first and those with no route last, and ties go to the one further north, then further west.
 - Birds don't block or sense each other, and may share a spot. A bird that's on a ledge notices a rival nesting there.
 - A click's range is the sound's, so all birds hear equally well. A listener is told who clicked, and whether softly or loudly.
 - A bird may build any number of nests. Those beyond its best three only keep rivals off.
