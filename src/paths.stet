@@ -1,5 +1,5 @@
 // Shortest paths through open passages. Sound spreads along these, and birds fly along them.
-import ./grid { Spot, are_neighbors, beside }
+import ./grid { Direction, Spot, are_neighbors, beside }
 
 // The spots that are open. Every other spot is rock.
 pub type Passages = Set<Spot>
@@ -123,4 +123,30 @@ fn record(edit reached: Map<Spot, Size>, wave: Set<Spot>, steps: Size) {
   }
 
   for spot in wave { reached[spot] = steps }
+}
+
+// A shortest route to each spot that can be reached. Where routes are equally short, each step
+// prefers north, then east, south and west.
+pub fn shortest_routes(passages: Passages, from: Spot) -> Map<Spot, List<Direction>> {
+  require passages.has(from)
+
+  var routes = Map<Spot, List<Direction>>(), wave: List<Spot> = [from]
+  routes[from] = []
+  while not wave.is_empty() {
+    // A wave is in order of preference, so the first route to reach a spot is the one to keep.
+    var next = List<Spot>()
+    for via in wave {
+      for direction in Direction.all {
+        spot = via.step(direction)
+        if passages.has(spot) and not routes.has(spot) {
+          routes[spot] = routes[via] + [direction]
+          next.push(spot)
+        }
+      }
+    }
+
+    wave = next
+  }
+
+  routes
 }

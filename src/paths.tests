@@ -25,3 +25,25 @@ test "the shorter of two ways is taken" {
 test "nothing slips between corners" {
   expect distances(passages_of([".#", "#."]), corner, 9).keys() == [corner]
 }
+
+fn route_between(rows: [Str], from: (Int, Int), to: (Int, Int)) -> Text? {
+  routes = shortest_routes(passages_of(rows), Spot { x: from.0, y: from.1 })
+  route = try routes.get(Spot { x: to.0, y: to.1 })
+  route.map(step => step.letter).utf8_lossy()
+}
+
+expect route_between(["."], (0, 0), (0, 0)) == ""
+expect route_between([".#.", ".#.", "..."], (0, 0), (2, 0)) == "sseenn"
+expect route_between([".#", "#."], (0, 0), (1, 1)) is none
+
+test "of routes that are equally short, each step prefers north, then east, south and west" {
+  (from, to, route) = each(
+    ((0, 2), (2, 0), "nnee"),
+    ((0, 0), (2, 2), "eess"),
+    ((2, 0), (0, 2), "ssww"),
+    ((2, 2), (0, 0), "nnww"),
+    ((0, 1), (2, 1), "nees"),
+    ((1, 0), (1, 2), "essw"),
+  )
+  expect route_between(["...", ".#.", "..."], from, to) == route
+}
