@@ -3,6 +3,7 @@ import ./bird { Bird }
 import ./chart { Chart, Mark, Nests, Seat, mark_for }
 import ./cave { Cave }
 import ./grid { Spot, beside }
+import ./paths { Passages }
 
 pub const legend = "@ you   . passage   ## rock   ^ entrance   ? ledge   1-9 its worth   A-E nest"
 
@@ -88,6 +89,18 @@ pub fn view_of(bird: Bird, entrance: Spot) -> View {
 pub fn View.mark_at(self, spot: Spot) -> Mark? {
   marks = try @rows.get(spot.y)
   try marks.get(spot.x)
+}
+
+// The spots that are shown to be open.
+pub fn View.passages(self) -> Passages {
+  var passages = Passages()
+  for y, marks in @rows {
+    for x, known in marks {
+      if known is some(mark) and mark is not :rock { passages.add(Spot { x, y }) }
+    }
+  }
+
+  passages
 }
 
 fn draw(sheet: Sheet, symbol_for: fn(Spot, Mark) -> Text) -> Text {

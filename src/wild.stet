@@ -5,7 +5,7 @@ import ./chart { Mark }
 import ./flight { Route, max_flight }
 import ./game { Move }
 import ./grid { Direction, Spot }
-import ./paths { Passages, distances }
+import ./paths { distances }
 import ./picture { View }
 import ./score { scoring_nests }
 import ./sound { Click }
@@ -40,7 +40,7 @@ pub spec fn is_fitting(move: Move, kind: Kind, perch: Mark?) -> Bool {
 pub fn choose_move(kind: Kind, view: View, nests: [Worth], turns_left: Int) -> Move uses nothing {
   claim is_fitting(result, kind, view.mark_at(view.here))
 
-  passages = charted_passages(view)
+  passages = view.passages()
   steps_to = distances(passages, view.here, passages.size)
   depths = distances(passages, view.entrance, passages.size)
   to_beat = F64(worth_to_beat(nests, turns_left))
@@ -82,17 +82,6 @@ fn prospects_at(kind: Kind, view: View, spot: Spot, depth: Size) -> List<Prospec
   }
 
   prospects
-}
-
-fn charted_passages(view: View) -> Passages {
-  var passages = Passages()
-  for y, marks in view.rows {
-    for x, known in marks {
-      if known is some(mark) and mark is not :rock { passages.add(Spot { x, y }) }
-    }
-  }
-
-  passages
 }
 
 // As much of a shortest path to the goal as fits in one flight.
