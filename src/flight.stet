@@ -44,6 +44,11 @@ pub fn fly(passages: Passages, start: Spot, route: Route) -> Flight {
   Flight { trail, wall: none }
 }
 
+// Cuts a way of any length into full flights, and a last one of what's left.
+pub fn cut_into_flights(way: [Direction]) -> List<Route> {
+  way.chunks(max_flight).map(steps => Route(steps))
+}
+
 pub fn Flight.steps(self) -> Int { @trail.size - 1 }
 
 pub fn Flight.touched(self) -> Set<Spot> {

@@ -2,9 +2,10 @@
 // player more than the news does.
 import ./chart { Mark, Seat }
 import ./command { spell }
-import ./flight { Flight, max_flight }
+import ./flight { Flight, cut_into_flights, max_flight }
 import ./game { Move, Refusal }
-import ./grid { Direction }
+import ./grid { Direction, Spot }
+import ./ledges { Ledge }
 import ./news { News, Setting }
 import ./picture { draw_chart, legend, seat_letter }
 import ./score { Score, scoring_nests, winners }
@@ -45,6 +46,7 @@ pub fn narrate(news: News, setting: Setting) -> Text {
     :rested => "You rest.\n"
     :heard(caller, click, bearing) => "{overheard_text(names[caller], click, bearing)}\n"
     :chart(bird) => draw_chart(bird, setting.entrance)
+    :ledges(ledges) => ledges_text(ledges)
     :your_turn(round, perch, score) => perch_text(perch, names)
       + "{round_text(round, setting)}. Your turn, with a score of {score_text(score)}.\n"
     :waiting(round, mover) => "{round_text(round, setting)}. Waiting for {names[mover]}.\n"
@@ -89,6 +91,33 @@ fn overheard_text(caller: Str, click: Click, bearing: Bearing) -> Text {
   }
 
   "You hear {caller}'s {click.name} click, {source}."
+}
+
+fn ledges_text(ledges: [Ledge]) -> Text {
+  if ledges.is_empty() { return "There's no free ledge on your chart.\n" }
+  ledges.map(ledge => "{ledge_text(ledge)}\n").join("")
+}
+
+fn ledge_text(ledge: Ledge) -> Text {
+  worth: Text = if ledge.worth is some(shown) { "{shown}" } else { "?" }
+  label = "Worth {worth} ({offset_text(ledge.offset)})"
+  route = ledge.route else return "{label}, no route."
+  if route.is_empty() { return "{label}." }
+  flights = cut_into_flights(route).map(flight => spell(:fly(flight)))
+  "{label}, {route.size.with_noun("step", "steps")}: {flights.join(", ")}."
+}
+
+fn offset_text(offset: Spot) -> Text {
+  var legs = List<Text>()
+  if offset.x != 0 {
+    legs.push("{offset.x.abs()} {if offset.x > 0 { "east" } else { "west" }}")
+  }
+
+  if offset.y != 0 {
+    legs.push("{offset.y.abs()} {if offset.y > 0 { "south" } else { "north" }}")
+  }
+
+  if legs.is_empty() { "here" } else { legs.join(", ") }
 }
 
 // The chart's `@` hides the ledge that a bird is on, so this says what's there.

@@ -5,6 +5,7 @@ import ./chart { Mark, Seat }
 import ./flight { Flight, follows }
 import ./game { Game, Move, Refusal, are_walls }
 import ./grid { Direction, Spot }
+import ./ledges { Ledge }
 import ./paths { is_within }
 import ./score { Score, are_standings, is_earned }
 import ./sound { Bearing, Click, is_bearing }
@@ -19,6 +20,7 @@ pub type News =
   | rested
   | heard(caller: Seat, click: Click, bearing: Bearing)
   | chart(Bird)
+  | ledges(List<Ledge>)
   | your_turn(round: Rounds, perch: Mark, score: Score)
   | waiting(round: Rounds, mover: Seat)
   | timed_out
