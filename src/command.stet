@@ -4,7 +4,7 @@ import ./game { Move }
 import ./grid { Direction }
 import ./wild { Kind }
 
-pub type Command = move(Move) | start | call(Kind) | shoo | chart | help | quit
+pub type Command = move(Move) | start | call(Kind) | shoo | chart | ledges | help | quit
 pub type BadCommand = unknown | bad_route | route_too_long | bad_call
 
 pub BadCommand is Shown {
@@ -33,6 +33,7 @@ pub fn parse(line: Str) -> Command {
     ["call", ..] => fail BadCommand.bad_call
     ["shoo"] => :shoo
     ["chart"] => :chart
+    ["ledges"] => :ledges
     ["help"] => :help
     ["quit"] => :quit
     else => fail BadCommand.unknown

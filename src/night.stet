@@ -8,6 +8,7 @@ import ./chart { Chart, Clarity, Seat, mark_for }
 import ./flight { Flight, follows }
 import ./game { Game, Move, Outcome, clarity_of, is_played }
 import ./grid { Direction, Spot, is_ahead }
+import ./ledges { free_ledges }
 import ./narration { narrate }
 import ./news { News, Setting, is_heard, is_move_news, is_report, is_turn_news }
 import ./paths { Passages, is_within, within_more }
@@ -338,6 +339,11 @@ pub fn Night.show_chart(edit self, id: PlayerId) {
 
   asker = @seat_of(id)
   @tell(asker, :chart(@game.birds[asker]))
+}
+
+pub fn Night.show_ledges(edit self, id: PlayerId) {
+  asker = @seat_of(id)
+  @tell(asker, :ledges(free_ledges(view_of(@game.birds[asker], @game.cave.entrance))))
 }
 
 pub fn Night.leave(edit self, id: PlayerId, now: MonotonicTime) {

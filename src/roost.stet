@@ -132,6 +132,10 @@ pub fn Roost.show_chart(edit self, edit tx: Tx, id: PlayerId) {
   @change_night_of(edit tx, id, night => night.show_chart(id))
 }
 
+pub fn Roost.show_ledges(edit self, edit tx: Tx, id: PlayerId) {
+  @change_night_of(edit tx, id, night => night.show_ledges(id))
+}
+
 // Whether a shutdown has begun to close connections. From then on, no move, time-out or departure
 // may end a turn, since the dawn that it brought would reach only those who were still connected.
 // Ask just before the change, with no wait between.

@@ -77,6 +77,7 @@ fn obey(id: PlayerId, line: Str) {
       :call(kind) => state.call(edit tx, id, kind)
       :shoo => state.shoo(edit tx, id)
       :chart => state.show_chart(edit tx, id)
+      :ledges => state.show_ledges(edit tx, id)
       :help => state.tell(edit tx, id, narration.help())
       :quit => state.tell_last(edit tx, id, narration.goodbye)
     }
@@ -94,7 +95,7 @@ fn admit(edit connection: listener.Connection) -> Guest? {
       return none
     }
 
-    // The commands that work at any time can't be names.
+    // These three commands work here too, so they can't be names.
     reply: Text = match some(command.parse(name)) catch _ { none } {
       some(:chart) => narration.too_early
       some(:help) => narration.help()
