@@ -29,11 +29,12 @@ fn watch(cave: Cave, flock_size: Int) -> Watched {
 
 fn Watched.mover(self) -> Seat { @night.game.turns.current else panic("the night is over") }
 
-// Takes the next turn. The bird rests if its move is refused.
+// Takes the next turn, and then lists the bird's ledges. It rests if its move is refused.
 fn Watched.play(edit self, move: Move) {
   (seat, turns) = (@mover(), @night.game.turns)
   @night.play(PlayerId(seat), move, Clock.monotonic())
   if @night.game.turns == turns { @night.play(PlayerId(seat), :rest, Clock.monotonic()) }
+  @night.show_ledges(PlayerId(seat))
   for message in @night.take_messages() { @read[Int(message.to)].add(message.text) }
 }
 

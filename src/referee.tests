@@ -143,6 +143,52 @@ pub fn Referee.show_chart(edit self, seat: Int) {
   @tell(seat, picture(chart))
 }
 
+pub fn Referee.show_ledges(edit self, seat: Int) {
+  (here, chart) = (@flyers[seat].spot, @flyers[seat].chart)
+  open = Set.of(chart.keys().filter(spot => chart[spot] != "##"))
+  var lines = List<(Int, Int, Int, Text)>()
+  for ledge, symbol in chart {
+    if not "?123456789".contains(symbol) { continue }
+    to_go = steps_from(open, ledge)
+    line = "Worth {symbol} ({place_text(here, ledge)}){way_text(open, to_go, here)}.\n"
+    lines.push((to_go.get(here) else Int.max_value(), ledge.y, ledge.x, line))
+  }
+
+  if lines.is_empty() { @tell(seat, "There's no free ledge on your chart.\n") }
+  for line in lines.sorted() { @tell(seat, line.3) }
+}
+
+fn place_text(here: Spot, ledge: Spot) -> Text {
+  if ledge == here { return "here" }
+  [1, 3, 0, 2]
+    .filter_map(side => {
+      steps = (ledge.x - here.x) * sides[side].1 + (ledge.y - here.y) * sides[side].2
+      if steps > 0 { some("{steps} {sides[side].0}") } else { none }
+    })
+    .join(", ")
+}
+
+// Each step is to the first side that's nearer the ledge.
+fn way_text(open: Set<Spot>, to_go: Map<Spot, Int>, start: Spot) -> Text {
+  steps = to_go.get(start) else return ", no route"
+  if steps == 0 { return "" }
+  var text: Text = if steps == 1 { ", 1 step" } else { ", {steps} steps" }, spot = start
+  for flown in 0..steps {
+    if flown % 6 == 0 {
+      text.add(if flown == 0 { ": fly " } else { ", fly " })
+    }
+
+    side = [0, 1, 2, 3].first_where(each => {
+      open.has(next_to(spot, each)) and to_go[next_to(spot, each)] < to_go[spot]
+    }) else panic("no side is nearer")
+
+    text.add(sides[side].0[..1])
+    spot = next_to(spot, side)
+  }
+
+  text
+}
+
 fn Referee.fly(edit self, seat: Int, route: [Direction]) {
   for flown, direction in route {
     next = next_to(@flyers[seat].spot, Int(direction))

@@ -12,6 +12,7 @@ type Event =
   | start(Who)
   | move(Who, Move)
   | chart(Who)
+  | ledges(Who)
   | leave(Who)
   | time_out(Who)
 
@@ -31,6 +32,7 @@ test "whatever players do, in any order, nothing is kept once they've all gone" 
       :start(who) if who < online.size => state.start(edit tx, online[who])
       :move(who, move) if who < online.size => state.play(edit tx, online[who], move)
       :chart(who) if who < online.size => state.show_chart(edit tx, online[who])
+      :ledges(who) if who < online.size => state.show_ledges(edit tx, online[who])
       :leave(who) if who < online.size => state.leave(edit tx, online.remove(who))
       :time_out(which) => state.time_out(edit tx, NightId(which))
       else => {}
@@ -91,6 +93,8 @@ fn Roost.act(edit self, edit tx: Tx, edit mirror: Mirror, edit rng: Rng, sleepy_
   } else if rng.chance(0.05) {
     @show_chart(edit tx, player)
     mirror.referee.show_chart(seat)
+    @show_ledges(edit tx, player)
+    mirror.referee.show_ledges(seat)
   } else if rng.chance(0.01) {
     @leave(edit tx, player)
     mirror.referee.leave(seat)
@@ -165,6 +169,7 @@ test "the refereed nights reach every kind of news" {
     "north-east", "north-west", "south-east", "south-west", "right beside you",
     "You bump", "and bump", "isn't your turn", "no ledge here", "already has a nest", "'s nest",
     "free ledge", "ran out of time", "missed 3 turns", "has left", "wins!", "share the win",
+    "no free ledge", "(here).", "1 step: fly", ", fly ", "no route",
   ].filter(words => not read.contains(words))
   expect missing == []
 }
