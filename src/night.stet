@@ -342,6 +342,12 @@ pub fn Night.show_chart(edit self, id: PlayerId) {
 }
 
 pub fn Night.show_ledges(edit self, id: PlayerId) {
+  // It costs nothing and buys no time, and no rival is told of it.
+  claim identical(self, Night { ..old self, unsent: @unsent })
+  claim @has_told(old self, (news, seat) => {
+    if seat == @seat_of(id) { news is [:ledges(_)] } else { news.is_empty() }
+  })
+
   asker = @seat_of(id)
   @tell(asker, :ledges(free_ledges(view_of(@game.birds[asker], @game.cave.entrance))))
 }

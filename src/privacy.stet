@@ -260,6 +260,31 @@ pub fn i_look(edit a: Night, edit b: Night, id: PlayerId) -> ProofOnly<Bool> {
   proof_only(not look_alike(old_a, old_b, me) or look_alike(a, b, me))
 }
 
+// Nor that a rival asked for the ledges.
+pub fn rival_lists_ledges(edit a: Night, b: Night, me: Seat, id: PlayerId) -> ProofOnly<Bool> {
+  claim result
+
+  rival = a.seat_of(id)
+  spec is_case = look_alike(a, b, me) and rival != me
+  a.show_ledges(id)
+  proof_only(not is_case or look_alike(a, b, me))
+}
+
+// My list of ledges tells me nothing new, such as a shorter way or a nest that I haven't found.
+pub fn i_list_ledges(edit a: Night, edit b: Night, id: PlayerId) -> ProofOnly<Bool> {
+  claim result
+
+  me = a.seat_of(id)
+  spec (old_a, old_b) = (a, b)
+  a.show_ledges(id)
+  b.show_ledges(id)
+  prove if look_alike(old_a, old_b, me) { look_alike(a, b, me) } by {
+    same_view(a.game.birds[me], b.game.birds[me], a.game.cave.entrance, b.game.cave.entrance)
+  }
+
+  proof_only(not look_alike(old_a, old_b, me) or look_alike(a, b, me))
+}
+
 // A player who leaves gives nothing else away.
 pub fn player_leaves(
   edit a: Night,
