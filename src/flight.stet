@@ -46,6 +46,9 @@ pub fn fly(passages: Passages, start: Spot, route: Route) -> Flight {
 
 // Cuts a way of any length into full flights, and a last one of what's left.
 pub fn cut_into_flights(way: [Direction]) -> List<Route> {
+  claim result.size == way.size.ceil_div(6)
+  claim every i, route in result { route == way[6 * i..min(6 * i + 6, way.size)] }
+
   way.chunks(max_flight).map(steps => Route(steps))
 }
 

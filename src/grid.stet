@@ -26,6 +26,11 @@ pub spec fn is_ahead(from: Spot, direction: Direction, steps: Int, to: Spot) -> 
   }
 }
 
+// Whether those steps lead from `from` to `to`.
+pub spec fn ends_at(from: Spot, way: [Direction], to: Spot) -> Bool {
+  to.x == from.x + way.sum(step => step.dx) and to.y == from.y + way.sum(step => step.dy)
+}
+
 pub fn Spot.step(self, direction: Direction) -> Spot {
   claim are_neighbors(self, result) and is_ahead(self, direction, 1, result)
 

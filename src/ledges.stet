@@ -1,8 +1,13 @@
-// The free ledges on a bird's chart, and the way to each. Nothing here is given the cave, so the
-// list can't give away a passage or a nest that the bird hasn't found.
-import ./cave { Worth }
-import ./grid { Direction, Spot }
-import ./paths { shortest_routes }
+// The free ledges on a bird's chart, and the way to each. The list is made without the cave, so
+// it can't give away a passage or a nest that the bird hasn't found.
+part proofs/ledges
+
+import ./cave { Cave, Worth }
+import ./chart { Mark, Seat }
+import ./flight { Flight, cut_into_flights, fly, follows }
+import ./game { Game }
+import ./grid { Direction, Spot, ends_at }
+import ./paths { Passages, is_open_way, shortest_routes }
 import ./picture { View }
 
 // `worth` is none if the chart shows `?`, and `offset` is where the ledge lies from the bird. The
@@ -10,6 +15,8 @@ import ./picture { View }
 pub data Ledge { worth: Worth?, offset: Spot, route: List<Direction>? }
 
 pub fn free_ledges(view: View) -> List<Ledge> {
+  claim every ledge in result { ledge.is_shown(view) }
+
   routes = shortest_routes(view.passages(), view.here)
   var ledges = List<Ledge>()
   for y, marks in view.rows {

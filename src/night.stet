@@ -8,7 +8,7 @@ import ./chart { Chart, Clarity, Seat, mark_for }
 import ./flight { Flight, follows }
 import ./game { Game, Move, Outcome, clarity_of, is_played }
 import ./grid { Direction, Spot, is_ahead }
-import ./ledges { free_ledges }
+import ./ledges { free_ledges, shown_is_true }
 import ./narration { narrate }
 import ./news { News, Setting, is_heard, is_move_news, is_report, is_turn_news }
 import ./paths { Passages, is_within, within_more }
@@ -342,14 +342,25 @@ pub fn Night.show_chart(edit self, id: PlayerId) {
 }
 
 pub fn Night.show_ledges(edit self, id: PlayerId) {
-  // It costs nothing and buys no time, and no rival is told of it.
+  // It costs nothing and buys no time.
   claim identical(self, Night { ..old self, unsent: @unsent })
-  claim @has_told(old self, (news, seat) => {
-    if seat == @seat_of(id) { news is [:ledges(_)] } else { news.is_empty() }
+
+  // Only the asker is told. Each ledge is where it's said to be, and its route leads there.
+  claim @has_told(old self, (news, seat) => if seat == @seat_of(id) {
+    news is [:ledges(listed)]
+      and every ledge in listed { ledge.is_true(@game.cave, @game.birds[seat].spot) }
+  } else {
+    news.is_empty()
   })
 
   asker = @seat_of(id)
-  @tell(asker, :ledges(free_ledges(view_of(@game.birds[asker], @game.cave.entrance))))
+  view = view_of(@game.birds[asker], @game.cave.entrance)
+  ledges = free_ledges(view)
+  prove every ledge in ledges { ledge.is_true(@game.cave, @game.birds[asker].spot) } by {
+    shown_is_true(ledge, view, @game, asker)
+  }
+
+  @tell(asker, :ledges(ledges))
 }
 
 pub fn Night.leave(edit self, id: PlayerId, now: MonotonicTime) {

@@ -1,5 +1,5 @@
 // Shortest paths through open passages. Sound spreads along these, and birds fly along them.
-import ./grid { Direction, Spot, are_neighbors, beside }
+import ./grid { Direction, Spot, are_neighbors, beside, ends_at }
 
 // The spots that are open. Every other spot is rock.
 pub type Passages = Set<Spot>
@@ -17,6 +17,13 @@ pub spec fn is_within(passages: Passages, from: Spot, to: Spot, steps: Int) -> B
 // Whether the shortest open path from `from` to `to` has exactly this many steps.
 pub spec fn is_distance(passages: Passages, from: Spot, to: Spot, steps: Int) -> Bool {
   is_within(passages, from, to, steps) and not is_within(passages, from, to, steps - 1)
+}
+
+// Whether those steps lead from `from` to `to`, with no rock anywhere on the way.
+pub spec fn is_open_way(passages: Passages, from: Spot, way: [Direction], to: Spot) -> Bool {
+  ends_at(from, way, to) and every steps in 0..=way.size {
+    any spot in passages { ends_at(from, way[..steps], spot) }
+  }
 }
 
 // A path that's short enough for one limit is short enough for a higher one.
@@ -129,6 +136,7 @@ fn record(edit reached: Map<Spot, Size>, wave: Set<Spot>, steps: Size) {
 // prefers north, then east, south and west.
 pub fn shortest_routes(passages: Passages, from: Spot) -> Map<Spot, List<Direction>> {
   require passages.has(from)
+  claim every spot, route in result { is_open_way(passages, from, route, spot) }
 
   var routes = Map<Spot, List<Direction>>(), wave: List<Spot> = [from]
   routes[from] = []

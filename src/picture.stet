@@ -79,8 +79,21 @@ fn lay_out(chart: Chart) -> Sheet {
 // Its spots count columns and rows from the picture's corner.
 pub data View { rows: List<List<Mark?>>, here: Spot, entrance: Spot }
 
+// Whether each mark is on the bird's chart, as far from the bird as it's shown to be.
+pub spec fn View.is_of(self, bird: Bird) -> Bool {
+  every y, marks in @rows {
+    every x, known in marks {
+      known is none or any spot, mark in bird.chart {
+        spot.x - bird.spot.x == x - @here.x
+          and spot.y - bird.spot.y == y - @here.y
+          and known == mark
+      }
+    }
+  }
+}
+
 pub fn view_of(bird: Bird, entrance: Spot) -> View {
-  claim result.mark_at(result.here) == bird.chart.get(bird.spot)
+  claim result.mark_at(result.here) == bird.chart.get(bird.spot) and result.is_of(bird)
 
   Sheet { corner, rows } = lay_out(bird.chart)
   View { rows, here: bird.spot.seen_from(corner), entrance: entrance.seen_from(corner) }
@@ -93,6 +106,8 @@ pub fn View.mark_at(self, spot: Spot) -> Mark? {
 
 // The spots that are shown to be open.
 pub fn View.passages(self) -> Passages {
+  claim every spot in result { @mark_at(spot) is some(mark) and mark is not :rock }
+
   var passages = Passages()
   for y, marks in @rows {
     for x, known in marks {
