@@ -26,7 +26,8 @@ Don't use `--seed` for a contest: the map from one dawn gives away every night o
 Odd rounds run from the first seat to the last, and even rounds run back, so the bird that ends one
 round begins the next.
 
-On your turn, do one of these. `chart`, `help` and `quit` work at any time, and cost no turn.
+On your turn, do one of these. `chart`, `ledges`, `help` and `quit` work on anyone's turn, and cost
+no turn.
 
 | Move | What it does |
 |-|-|
@@ -55,6 +56,15 @@ With `--seed 3`, the first player's `soft` gives this:
 
 `@` is you, `.` a passage, `##` rock, `^` the entrance, `?` a ledge, a digit a ledge's worth, and
 `A` to `E` a bird's nest. North is up, and what's blank is unknown.
+
+`ledges` counts the dots for you. It lists the ledges that your chart shows as free, nearest first,
+each with where it lies from you and the shortest route on your chart, cut into flights:
+
+    Worth 3 (here).
+    Worth ? (7 east, 1 north), 8 steps: fly eeenee, fly ee.
+    Worth ? (5 south), no route.
+
+It knows only what your chart does, so a ledge that a rival takes is listed until you find the nest.
 
 ## Wild birds
 
@@ -88,7 +98,11 @@ Moves, turns and scores:
 
 - A bird moves only by its own flight, which follows its route until the first rock.
 - A move is refused only out of turn, or for a nest that isn't on a free ledge. A refused move, or a
-  look at your chart, changes nothing in the game and buys no time, and no rival is told of it.
+  look at your chart or your list of ledges, changes nothing in the game and buys no time, and no
+  rival is told of it.
+- Each ledge that `ledges` lists is one that your chart shows as free. It's where it's said to be,
+  and has the worth that's given, if one is. If you fly the flights of a listed route, you end on
+  that ledge in that many steps, and never bump into rock.
 - No move removes a nest or changes its owner, and a nest is only added where its builder is.
 - Each bird that stays gets exactly one turn in each round, whoever leaves or runs out of time. Of
   any two, the earlier seat moves first in odd rounds, and the later seat in even rounds. Every move
@@ -111,7 +125,8 @@ What a player is sent:
   - after clicks that give you the same bearing and scrap, wherever they were made
   - after your own move or its refusal, if the caves differ only where it doesn't reach, or in the
     worths and nests that a loud click leaves out
-  - after anyone looks at a chart, leaves or runs out of time, or a rival's move is refused
+  - after anyone looks at a chart, lists ledges, leaves or runs out of time, or a rival's move is
+    refused
 
 All of that holds for flocks with wild birds too. Of the wild birds themselves:
 
@@ -131,6 +146,8 @@ and you can see how long a rival takes over a turn. These are only tested:
 - that each message reaches its own player's connection, and that nights are kept apart
 - that the words and pictures say what was decided, including the cave and the verdict at dawn
 - that the ranges are 10 and 22, and that a flight is at most 6 steps
+- that `ledges` misses no ledge or route on your chart, picks the shortest route and breaks ties as
+  NOTES.md says, and keeps its order
 - that a cave has enough ledges, with better ones further in, and that each night gets a new one
 - that a late turn is ended when its time is up and no sooner, so that dawn does come
 - that a night ends alike for all who are in it and reading, even as the server stops
@@ -145,7 +162,8 @@ Its wild birds play as people do, from just the words that they're sent (src/rea
 src/privacy.tests plays whole nights of three to five birds twice, changing what one of them can't
 know. src/main.tests runs the server on a simulated network. In test/flocks.py, bots play forty
 nights at once against the built server, and check their charts and scores against the cave at dawn.
-test/long_night.py times a thousand rounds with four wild birds.
+test/long_night.py times a thousand rounds with four wild birds. test/all_ledges.py flies to every
+ledge of a cave by typing its listed route, and checks that a flood of `ledges` buys no time.
 
 ## The code
 
@@ -154,6 +172,7 @@ test/long_night.py times a thousand rounds with four wild birds.
 | grid, paths, digging, cave | the cave, and shortest paths through it |
 | sound, flight, chart, bird | what a bird hears, touches and knows |
 | turns, game, score | the rules |
+| ledges, proofs/ledges | the list of free ledges, and the proof that its routes can be flown |
 | wild | how a wild bird chooses its move |
 | news, night | who is told what |
 | privacy, proofs/privacy | the proof that nobody is told more and no wild bird cheats, and its lemmas |
