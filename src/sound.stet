@@ -145,6 +145,7 @@ pub fn wall_distance(
   for steps in 0..click.echo_reach() {
     // `spot` is the end of a straight line.
     invariant is_ahead(caller, direction, steps, spot)
+
     // That line is open all the way.
     invariant every done in 1..=steps { is_open_ahead(passages, caller, direction, done) }
 
