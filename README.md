@@ -100,9 +100,9 @@ Moves, turns and scores:
 - A move is refused only out of turn, or for a nest that isn't on a free ledge. A refused move, or a
   look at your chart or your list of ledges, changes nothing in the game and buys no time, and no
   rival is told of it.
-- Each ledge that `ledges` lists is one that your chart shows as free. It's where it's said to be,
-  and has the worth that's given, if one is. If you fly the flights of a listed route, you end on
-  that ledge in that many steps, and never bump into rock.
+- Each ledge that `ledges` lists is where it's said to be, and any worth that's given is true. If
+  you fly the flights of a listed route, you end on that ledge in that many steps, and never bump
+  into rock.
 - No move removes a nest or changes its owner, and a nest is only added where its builder is.
 - Each bird that stays gets exactly one turn in each round, whoever leaves or runs out of time. Of
   any two, the earlier seat moves first in odd rounds, and the later seat in even rounds. Every move
@@ -146,8 +146,8 @@ and you can see how long a rival takes over a turn. These are only tested:
 - that each message reaches its own player's connection, and that nights are kept apart
 - that the words and pictures say what was decided, including the cave and the verdict at dawn
 - that the ranges are 10 and 22, and that a flight is at most 6 steps
-- that `ledges` misses no ledge or route on your chart, picks the shortest route and breaks ties as
-  NOTES.md says, and keeps its order
+- that `ledges` lists just the ledges that your chart shows as free, in order, and gives the
+  shortest route on your chart whenever there is one
 - that a cave has enough ledges, with better ones further in, and that each night gets a new one
 - that a late turn is ended when its time is up and no sooner, so that dawn does come
 - that a night ends alike for all who are in it and reading, even as the server stops
