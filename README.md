@@ -98,8 +98,8 @@ Moves, turns and scores:
 
 - A bird moves only by its own flight, which follows its route until the first rock.
 - A move is refused only out of turn, or for a nest that isn't on a free ledge. A refused move, or a
-  look at your chart or your list of ledges, changes nothing in the game and buys no time, and no
-  rival is told of it.
+  look at your chart or your list of ledges, changes nothing in the game, and no rival is told of
+  it. It buys no time either, though that's proved only in part (see the gap below).
 - Each ledge that `ledges` lists is where it's said to be, and any worth that's given is true. If
   you fly the flights of a listed route, you end on that ledge in that many steps, and never bump
   into rock.
@@ -117,31 +117,36 @@ What a player is sent:
   that it's dawn, and nothing else.
 - Your news is addressed to you, and is marked as your last only at dawn or when you're dropped.
 - Until dawn, what you read depends only on what you hear and touch, your own nests, the names,
-  whose turn it is, and who leaves or runs out of time. src/privacy.stet shows this for any flock,
-  an event at a time, from dusk in any two caves with their entrance at the same spot. Two nights
-  that have looked alike to you still do, word for word:
-  - after any moves by a rival that you don't hear, unless just one builds on the ledge that you're
-    on
+  whose turn it is, and who leaves or runs out of time. The proof, in src/privacy.stet, compares two
+  nights of one flock, in any two caves with their entrance at the same spot. They read the same to
+  you at dusk, and they still do, word for word:
+  - after a rival makes a move that you don't hear, even a different one in each night, unless it
+    nests on the ledge that you're on in only one of them
   - after clicks that give you the same bearing and scrap, wherever they were made
   - after your own move or its refusal, if the caves differ only where it doesn't reach, or in the
     worths and nests that a loud click leaves out
   - after anyone looks at a chart, lists ledges, leaves or runs out of time, or a rival's move is
     refused
 
-All of that holds for flocks with wild birds too. Of the wild birds themselves:
+Wild birds:
 
-- A wild bird's move depends only on its kind, the round, the night's length, what its own nests are
-  worth, and its own spot and chart as seen from the entrance. Where those are alike it makes the
-  same move, however the caves or its rivals differ, and in whatever order its marks were made.
-- Its move is never refused. A bold one never clicks softly, and a shy one never loudly.
+- The rules above hold for a move whether a person or a wild bird makes it.
+- The move that a wild bird chooses depends only on its kind, the round, the night's length, what
+  its own nests are worth, and its own spot and chart as seen from the entrance.
+- That move is never refused. A bold one never chooses a soft click, nor a shy one a loud click.
 - Playing the wild birds' turns comes to an end, at a person's turn or with the night over. It takes
   no bird out of the night and costs no person a turn, and the next turn's time starts afresh.
 - A night is over just when every bird that stayed has had all its turns, or no person is left.
-- The lists for dawn hold every move that each wild bird made, in order, and no move of a person's.
+- Each move of a wild bird is recorded for dawn, in order, and no move of a person's is.
 
-The proofs cover src/night.stet and the modules below it, and end at the messages that it hands
-over. They're about calls that return, so they don't rule out a panic. They say nothing of timing,
-and you can see how long a rival takes over a turn. These are only tested:
+Several rules in these lists share a gap. After anything happens in a night, the server plays any
+wild birds' turns that have come. It's only tested that this step plays the moves that they chose
+and does nothing else: that it tells you nothing more, and doesn't restart your turn's clock after a
+look or a refused move.
+
+The proofs cover src/night.stet and the modules that it uses, and end at the messages that it hands
+over. They don't rule out a panic. They say nothing of how long things take, and you can see how
+long a rival takes over a turn. These too are only tested:
 
 - that each message reaches its own player's connection, and that nights are kept apart
 - that the words and pictures say what was decided, including the cave and the verdict at dawn
@@ -153,7 +158,8 @@ and you can see how long a rival takes over a turn. These are only tested:
 - that a night ends alike for all who are in it and reading, even as the server stops
 - that the wild birds' turns are played after everything that happens in a night
 - that all that a wild bird goes by can be read from the words for its seat
-- that people who typed the listed moves would give you the same night, and that a seed repeats it
+- that dawn lists all of a wild bird's moves, that people who typed them would give you the same
+  night, and that a seed repeats it
 - how well wild birds score, how quickly they play, and that a long dawn is sent whole
 - reading commands, refusing names, gathering flocks, calling and shooing, and disconnections
 
