@@ -1,0 +1,116 @@
+#!/usr/bin/env python3
+"""Ann reads steadily but slowly from the built server, and mustn't be cut off.
+
+How far behind she can get depends on the system's buffers, which a simulated network leaves out.
+"""
+import contextlib
+import os
+import re
+import socket
+import subprocess
+import threading
+import time
+from concurrent.futures import ThreadPoolExecutor
+
+PATIENCE_SECONDS = 40
+
+
+@contextlib.contextmanager
+def serving(*options):
+    command = [os.environ["PROGRAM"], "--listen", "127.0.0.1:0", *options]
+    with subprocess.Popen(command, stdout=subprocess.PIPE) as server:
+        try:
+            yield int(server.stdout.readline().rpartition(b":")[2])
+        finally:
+            server.terminate()
+    assert server.returncode == 0
+
+
+class Client:
+    """Reads in the background, at about `pace` bytes a second, or else at full speed."""
+
+    def __init__(self, port, lines, pace=None):
+        self.text, self.ending, self.pace = "", None, pace
+        self.socket = socket.create_connection(("127.0.0.1", port))
+        threading.Thread(target=self.read, daemon=True).start()
+        self.type(lines)
+
+    def read(self):
+        try:
+            while data := self.socket.recv(self.pace // 10 if self.pace else 1 << 20):
+                self.text += data.decode()
+                time.sleep(len(data) / self.pace if self.pace else 0)
+            self.ending = "closed"
+        except OSError as error:
+            self.ending = error
+
+    def type(self, lines):
+        self.socket.sendall(lines.encode())
+
+    def wait_for(self, words, times=1):
+        deadline = time.monotonic() + PATIENCE_SECONDS
+        while True:
+            ending = self.ending
+            if self.text.count(words) >= times:
+                return self
+            assert not ending and time.monotonic() < deadline, (words, ending, self.text[-200:])
+            time.sleep(0.02)
+
+    def last_list(self):
+        """Who is at the entrance, by what has been read once all is quiet."""
+        size = None
+        while size != len(self.text):
+            size = len(self.text)
+            time.sleep(2)
+        assert not self.ending, self.text[-200:]
+        return re.findall(r"At the entrance: (.*)\.\n", self.text)[-1]
+
+
+def calls_and_shoos(pace):
+    with serving() as port:
+        ann = Client(port, "Ann\n", pace).wait_for("Ann arrives.")
+        Client(port, "Mal\n" + "call\nshoo\n" * 5000).wait_for("Bold-1 leaves.", 5000)
+        assert ann.last_list() == "Ann, Mal"
+        Client(port, "Ann\n").wait_for("That name is taken.")
+        ann.type("start\n")
+        ann.wait_for("The flock: Ann (A), Mal (B).")
+
+
+def comings_and_goings():
+    with serving() as port:
+        ann = Client(port, "Ann\n", 100_000).wait_for("Ann arrives.")
+        help_text = re.search(r"Find the best.*A-E nest\n", ann.text, re.DOTALL)[0]
+        for visit in range(3000):
+            with socket.create_connection(("127.0.0.1", port), PATIENCE_SECONDS) as mal:
+                mal.sendall(b"Mal\nquit\n")
+                assert mal.makefile().read().endswith("Goodbye.\n")
+            if visit == 1500:
+                ann.type("help\n")
+        assert ann.last_list() == "Ann"
+        assert ann.text.count(help_text) == 2
+
+
+def flood_and_start():
+    """Old news mustn't bury Ann's turns either, since three misses would put her out."""
+    with serving("--turn-time", "10s") as port:
+        ann = Client(port, "Ann\n", 20_000).wait_for("Ann arrives.")
+        mal = Client(port, "Mal\n" + "call\nshoo\n" * 20_000 + "start\n")
+        ann.wait_for("Round 1 of 24. Your turn").type("rest\n")
+        mal.wait_for("Round 1 of 24. Your turn")
+        assert "You ran out of time" not in ann.wait_for("You rest.").text
+
+
+def main():
+    cases = [
+        (calls_and_shoos, 1_000_000),
+        (calls_and_shoos, 100_000),
+        (comings_and_goings,),
+        (flood_and_start,),
+    ]
+    with ThreadPoolExecutor(len(cases)) as pool:
+        for run in [pool.submit(*case) for case in cases]:
+            run.result()
+
+
+if __name__ == "__main__":
+    main()
