@@ -353,6 +353,106 @@ test "a player who pauses, but is under 64 KB behind, stays and misses nothing" 
   })
 }
 
+// A count of events, from a few to several times the 64 KB of news that a connection holds.
+table Crowding | count: Int {
+  slight       | 2
+  heavy        | 300
+  flood        | 1000
+}
+
+type MyLine = help | chart | call_and_shoo
+
+type AtTheEntrance =
+  | mal_calls_and_shoos(Crowding)
+  | strangers_come_and_go(Crowding)
+  | i_type(MyLine)
+  | i_read
+  | i_pause
+
+const start_or_wait = "Type `start` to begin, or wait for more birds.\n"
+
+// What Ann and Mal read when a third bird arrives and leaves.
+fn visit_by(name: Str) -> Text {
+  "{name} arrives. At the entrance: Ann, Mal, {name}.\n{start_or_wait}"
+    + "{name} leaves. At the entrance: Ann, Mal.\n{start_or_wait}"
+}
+
+// Takes a step. Returns what Ann reads in it, and what she's owed for it if she's spared nothing.
+fn at_the_entrance(step: AtTheEntrance) -> (Text, Text) {
+  match step {
+    :mal_calls_and_shoos(crowding) => {
+      news = visit_by("Bold-1").repeat(crowding.count)
+      expect send("Mal", "call\nshoo\n".repeat(crowding.count)).ends_with(news)
+      ("", news)
+    }
+    :strangers_come_and_go(crowding) => {
+      for _ in 0..crowding.count / 2 {
+        _ = read_to_end("stranger", "AStrangerPassing\nquit\n")
+        close("stranger")
+      }
+
+      ("", visit_by("AStrangerPassing").repeat(crowding.count / 2))
+    }
+    :i_type(:help) => (send("Ann", "help\n"), help())
+    :i_type(:chart) => (send("Ann", "chart\n"), "The night hasn't begun yet.\n")
+    :i_type(:call_and_shoo) => (send("Ann", "call shy\nshoo\n"), visit_by("Shy-1"))
+    :i_read => (receive("Ann"), "")
+    :i_pause => {
+      wait(5s)
+      ("", "")
+    }
+  }
+}
+
+fn without_news_of_others(text: Str) -> List<Text> {
+  text.lines().filter_map(line => {
+    is_news = ["Bold-1 ", "AStrangerPassing ", "Type `start`"].any(start => line.starts_with(start))
+    if is_news { none } else { some(copy line) }
+  })
+}
+
+fn last_list(text: Str) -> Text? {
+  text.lines()
+    .filter_map(line => line.cut_text("At the entrance: ").1)
+    .last()
+    .map(list => copy list)
+}
+
+test "whatever others do at the entrance, I keep my place, and lose nothing but old news" (
+  steps: [AtTheEntrance; 4],
+  is_started_at_once: Bool,
+) with scenarios {
+  set_time_limit(120s)
+  with_server(() => {
+    for name in ["Ann", "Mal"] { _ = join(name) }
+    _ = receive("Ann")
+    var read = "", owed = ""
+    for step in steps {
+      (read_now, owed_now) = at_the_entrance(step)
+      read.add(read_now)
+      owed.add(owed_now)
+    }
+
+    if not is_started_at_once {
+      read.add(receive("Ann") + receive("Ann"))
+      expect send("newcomer", "Ann\n").contains("That name is taken.")
+    }
+
+    _ = send("Mal", "start\n")
+    (before, night) = (read + receive("Ann")).cut_text("Dusk.")
+    expect night is some(text)
+      and text.lines() == [
+        " You're at the entrance, in the dark. The flock: Ann (A), Mal (B).",
+        "Round 1 of 4. Your turn, with a score of 0.",
+      ]
+    expect is_started_at_once or before == read
+    expect without_news_of_others(before) == without_news_of_others(owed)
+    expect last_list(before) == last_list(owed)
+    if owed.size <= 64 << 10 { expect before == owed }
+    expect send("Ann", "rest\n").starts_with("You rest.")
+  })
+}
+
 test "typing quit in place of a name doesn't begin a night for four who are waiting"
     with scenarios {
   with_server(() => {
