@@ -19,10 +19,12 @@
 13. A night never waits on a wild bird, whoever leaves or runs out of time.
 14. If I fly a route from `ledges` as it's written, I end on that ledge in that many steps, and never bump into rock.
 15. Asking for `ledges` costs no turn, buys no time and changes nothing in the game.
+16. While I keep reading, nothing that others do at the entrance disconnects me. I never lose a reply to my own line, or any news from dusk on, and once I've caught up, the last list that I read of who's at the entrance is true.
 
 ## Other rules
 - A person's name is 1 to 16 ASCII letters or digits, and is unique among those who are waiting, whatever its case. `nobody`, in any case, is refused as if it were taken. A name can't be `chart`, `help` or `quit`, which work at the prompt for a name too, but it can be `start`, `call`, `shoo` or `ledges`. Any other line there that isn't a name, even a blank one, ends the connection, and so does a minute's silence.
 - There's one entrance, open to all, and anyone there may `start`, `call` or `shoo`. So a stranger can begin my night or send away the bird that I called, and one person can take several seats.
+- In a flood at the entrance, I'm spared news that's out of date. I'm sent all that others do there until it's 64 KB ahead of me, and then only the latest piece. I'm taken to read 10 KB of it a second, and none while my system has yet to take what it was sent. So a flood doesn't put out someone who has stopped reading either, unless a write to her stalls.
 - A wild bird takes the lowest number that's free for its kind in its flock, and `shoo` sends away the one that came last. They all go when the last person leaves the entrance.
 - After dusk, `call` and `shoo` are refused and cost no turn. A `call` for anything but `bold` or `shy` gets its hint at any time, as a bad route does.
 - Over 24 rounds against one person who only rests, on seeds 1 to 100, a bold bird averages at least 19 points and a shy one 17, and neither ever scores 0.
@@ -42,6 +44,6 @@
 - Every player is told whose turn it is and who has left, however far off they are.
 - A lost connection ends a player's night, and there's no coming back to it.
 - A player who leaves keeps their nests, and can still win. The night goes on while a person is left in it, even alone. It ends, unscored, when the last person leaves or is dropped.
-- A player who stops reading is disconnected, after a minute's stall, or a second after 64 KB of news is waiting or the server reads their `quit`. A `quit` that's queued behind replies that its sender isn't reading may wait out the minute.
+- A player who stops reading is disconnected, after a minute's stall, or a second after 64 KB is waiting or the server reads their `quit`. What others did at the entrance doesn't count toward those 64 KB. A `quit` that's queued behind replies that its sender isn't reading may wait out the minute.
 - In a night with wild birds, the news that ends it doesn't count toward those 64 KB, so its dawn is sent whole however long the night was.
 - Connections close at dawn. Nothing is saved, so stopping the server ends every night, unscored, within 4 seconds. From then on a move is ignored, no turn runs out, and nobody is told who leaves. A dawn that had already come is still sent to everyone who reads it in that time.

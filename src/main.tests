@@ -288,13 +288,13 @@ fn crowd_the_entrance(reader: Str, size: Size) -> Text {
   news
 }
 
-test "a player who is 64 KB behind isn't given a seat" with scenarios {
+test "a player who has read nothing for a minute of a flood isn't given a seat" with scenarios {
   with_server(() => {
     _ = join("ann")
     _ = join("bo")
     _ = write_bytes("ann", "help\n".repeat(500), 0s)
     _ = crowd_the_entrance("bo", 65 << 10)
-    wait(2s)
+    wait(1m)
     expect send("bo", "start\n").ends_with("You need at least one rival.\n")
   })
 }
@@ -332,7 +332,7 @@ test "a player who will be told nothing more leaves, wherever the connection is 
     _ = write_bytes("ann", lines + ending, 0s)
     is_quit_read = ending.starts_with("quit") and lines.count("help") <= helps_held
     news = crowd_the_entrance("bo", if is_quit_read { 0 } else { 130 << 10 })
-    wait(2s)
+    wait(if is_quit_read { 2s } else { 1m })
     expect (news + receive("bo")).count("ann leaves.") == 1
     expect send("new ann", "ann\n").contains("ann arrives. At the entrance: bo, ann.\n")
   })

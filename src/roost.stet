@@ -15,6 +15,11 @@ const max_outbox_size = 64 << 10  // A player who falls further behind than this
 const tick = 1s                   // A turn may run over its time by this much.
 const output_added = tasks.Notify.new()
 
+// How far ahead of a person the news of others at the entrance may get, and how much of it she's
+// taken to have read at each `catch_up`.
+const max_unread_news = 64 << 10
+const news_per_catch_up = 1 << 10
+
 pub shared port Shared = SharedState<Roost>
 
 // With a seed, every night has the same cave.
@@ -25,7 +30,13 @@ pub data Outbox { text: Text = "", is_last: Bool = false }
 
 pub type NightId = distinct Int
 type Place = waiting | playing(NightId) | finished
-type Client { place: Place = :waiting, outbox: Outbox = Outbox {} }
+
+type Client {
+  place: Place = :waiting,
+  outbox: Outbox = Outbox {},
+  unread_news: Size = 0,  // of what others did at the entrance, as far as the server can tell
+  held_news: Text = "",   // the latest such news, if she was too far behind to be told it
+}
 
 pub type Roost {
   settings: Settings,
@@ -58,7 +69,7 @@ pub fn Roost.join(edit self, edit tx: Tx, name: Name) -> PlayerId? {
     id,
     "A night has {@settings.rounds.with_noun("round", "rounds")}, and you have {@settings.turn_time} for each turn.\n",
   )
-  @arrive(edit tx, Player { id, identity: :person(name) })
+  @arrive(edit tx, Player { id, identity: :person(name) }, id)
   id
 }
 
@@ -67,14 +78,14 @@ pub fn Roost.call(edit self, edit tx: Tx, caller: PlayerId, kind: Kind) {
   var number = 1
   while @waiting.any(other => other.identity == :wild(kind, number)) { number += 1 }
   id = @new_player_id()
-  @arrive(edit tx, Player { id, identity: :wild(kind, number) })
+  @arrive(edit tx, Player { id, identity: :wild(kind, number) }, caller)
 }
 
 pub fn Roost.shoo(edit self, edit tx: Tx, id: PlayerId) {
   if not @is_waiting(id) { return @tell(edit tx, id, narration.too_late) }
   position = @waiting.find_last_where(other => other.is_wild())
     else return @tell(edit tx, id, "There's no wild bird here.\n")
-  @depart(edit tx, position)
+  @depart(edit tx, position, id)
 }
 
 fn Roost.new_player_id(edit self) -> PlayerId {
@@ -82,17 +93,17 @@ fn Roost.new_player_id(edit self) -> PlayerId {
   PlayerId(@next_player - 1)
 }
 
-fn Roost.is_waiting(self, id: PlayerId) -> Bool { @clients.at(id).place is :waiting }
+pub fn Roost.is_waiting(self, id: PlayerId) -> Bool { @clients.at(id).place is :waiting }
 
-fn Roost.arrive(edit self, edit tx: Tx, newcomer: Player) {
+fn Roost.arrive(edit self, edit tx: Tx, newcomer: Player, doer: PlayerId) {
   @waiting.push(newcomer)
-  @tell_waiting(edit tx, "{newcomer.name()} arrives.")
+  @tell_waiting(edit tx, "{newcomer.name()} arrives.", doer)
   if @waiting.size == max_birds { @begin_night(edit tx) }
 }
 
-fn Roost.depart(edit self, edit tx: Tx, position: Size) {
+fn Roost.depart(edit self, edit tx: Tx, position: Size, doer: PlayerId) {
   leaver = @waiting.remove(position)
-  @tell_waiting(edit tx, "{leaver.name()} leaves.")
+  @tell_waiting(edit tx, "{leaver.name()} leaves.", doer)
   if @waiting_people().is_empty() { @waiting.clear() }
 }
 
@@ -104,7 +115,7 @@ pub fn Roost.leave(edit self, edit tx: Tx, id: PlayerId) {
   match @clients.at(id).place {
     :waiting => {
       position = @waiting.find_where(other => other.id == id) else panic("the player isn't waiting")
-      @depart(edit tx, position)
+      @depart(edit tx, position, id)
     }
     :playing(night_id) =>
       @change_night(edit tx, night_id, night => night.leave(id, Clock.monotonic()))
@@ -209,7 +220,8 @@ fn Roost.carry_on(edit self, edit tx: Tx, night_id: NightId) {
   if @nights.at(night_id).is_over() { @nights.remove(night_id) }
 }
 
-fn Roost.tell_waiting(edit self, edit tx: Tx, news: Str) {
+// To `doer`, the news is the reply to a line, so it's never spared.
+fn Roost.tell_waiting(edit self, edit tx: Tx, news: Str, doer: PlayerId) {
   names = @waiting.map(other => other.name()).join(", ")
   advice = if @waiting.size < min_birds {
     "Waiting for a rival. Type `call` for a wild one.\n"
@@ -219,15 +231,40 @@ fn Roost.tell_waiting(edit self, edit tx: Tx, news: Str) {
     ""
   }
 
+  text = "{news} At the entrance: {names}.\n{advice}"
   for id in @waiting_people() {
-    @tell(edit tx, id, "{news} At the entrance: {names}.\n{advice}")
+    if id == doer { @tell(edit tx, id, text) } else { @tell_or_hold(edit tx, id, text) }
   }
 }
 
+// Others can make news faster than anyone reads it. Each piece lists who's at the entrance, so a
+// person who is far behind needs only the latest.
+fn Roost.tell_or_hold(edit self, edit tx: Tx, id: PlayerId, news: Str) {
+  edit client = @clients.at_to_edit(id)
+  if client.unread_news + news.size > max_unread_news {
+    client.held_news = news
+  } else {
+    client.unread_news += news.size
+    @tell(edit tx, id, news)
+  }
+}
+
+// Call this at intervals, whenever all that was taken from the outbox has reached the person.
+pub fn Roost.catch_up(edit self, edit tx: Tx, id: PlayerId) {
+  if @has_output(id) { return }
+  edit client = @clients.at_to_edit(id)
+  client.unread_news = max(client.unread_news - news_per_catch_up, 0)
+  if not client.held_news.is_empty() { @tell(edit tx, id, "") }
+}
+
+// Any news that's held goes first. What others did at the entrance doesn't count toward the limit.
 pub fn Roost.tell(edit self, edit tx: Tx, id: PlayerId, text: Str, is_limited: Bool = true) {
-  edit outbox = @clients.at_to_edit(id).outbox
+  edit client = @clients.at_to_edit(id)
+  edit outbox = client.outbox
   if outbox.is_last { return }
-  outbox.is_last = is_limited and outbox.text.size + text.size > max_outbox_size
+  outbox.text.add(replace(edit client.held_news, ""))
+  outbox.is_last =
+    is_limited and outbox.text.size + text.size > max_outbox_size + client.unread_news
   outbox.text.add(if outbox.is_last { "You fell too far behind.\n" } else { text })
   tx.wake_all(output_signal(id))
 }

@@ -52,6 +52,22 @@ test "an outbox that nobody reads stops growing, and ends its connection" {
   expect outbox.text.size < max_outbox_size + 100
 }
 
+test "a flood at the entrance doesn't fill the memory for someone who reads none of it" {
+  var state = new_roost(), tx = Tx.for_test()
+  ann = state.join(edit tx, "ann") else panic("the name is free")
+  mal = state.join(edit tx, "mal") else panic("the name is free")
+  _ = state.take_outbox(ann)
+  for _ in 0..2000 {
+    state.call(edit tx, mal, :bold)
+    state.shoo(edit tx, mal)
+    _ = state.take_outbox(mal)
+    state.catch_up(edit tx, ann)
+  }
+
+  client = state.clients.at(ann)
+  expect not client.outbox.is_last and client.outbox.text.size + client.held_news.size < 65 << 10
+}
+
 // One of the roost's nights, with a referee that's given the same moves.
 data Mirror { id: NightId, players: List<PlayerId>, bots: List<Bot>, referee: Referee }
 

@@ -10,6 +10,7 @@ import ./roost { Shared }
 
 const max_line_size = 256
 const goodbye_time = 1s
+const poll_time = 100ms  // between looks at how much a client has yet to receive
 
 pub const options: listener.Options = listener.Options {
   shutdown_timeout: 4s,
@@ -29,7 +30,14 @@ fn leave(id: PlayerId) {
 pub fn handle_connection(edit connection: listener.Connection) {
   guest = admit(edit connection) else return
   connection.idle_timeout = forever  // A player may wait in silence for rivals.
-  tasks.cancel_when(() => converse(edit connection, guest.id), () => outwait_goodbye(guest.id))
+  socket = connection.socket
+  tasks.cancel_when(
+    () => converse(edit connection, guest.id),
+    () => {
+      pace_entrance_news(socket, guest.id)
+      outwait_goodbye(guest.id)
+    },
+  )
 }
 
 fn converse(edit connection: listener.Connection, id: PlayerId) {
@@ -55,6 +63,17 @@ fn read_line_or_news(edit connection: listener.Connection, id: PlayerId) -> List
   ) catch reason {
     if shared_state.read(Shared, state => state.has_last_message(id)) { return none }
     fail reason
+  }
+}
+
+// Runs while the player waits at the entrance. A flood there mustn't fill the system's buffers
+// either, or the dusk would be stuck behind it, and a write could stall for long enough to fail.
+fn pace_entrance_news(socket: net.ConnId, id: PlayerId) {
+  while tasks.sleep(poll_time) is :woke
+      and shared_state.read(Shared, state => state.is_waiting(id) and not state.is_leaving(id)) {
+    if Net.unacked_bytes(socket) == 0 {
+      shared_state.change(Shared, (state, tx) => state.catch_up(edit tx, id))
+    }
   }
 }
 
