@@ -29,9 +29,12 @@ def serving(*options):
 class Client:
     """Reads in the background, at about `pace` bytes a second, or else at full speed."""
 
-    def __init__(self, port, lines, pace=None):
+    def __init__(self, port, lines, pace=None, buffer_size=None):
         self.text, self.ending, self.pace = "", None, pace
-        self.socket = socket.create_connection(("127.0.0.1", port))
+        self.socket = socket.socket()
+        if buffer_size:
+            self.socket.setsockopt(socket.SOL_SOCKET, socket.SO_RCVBUF, buffer_size)
+        self.socket.connect(("127.0.0.1", port))
         threading.Thread(target=self.read, daemon=True).start()
         self.type(lines)
 
@@ -54,7 +57,14 @@ class Client:
             if self.text.count(words) >= times:
                 return self
             assert not ending and time.monotonic() < deadline, (words, ending, self.text[-200:])
-            time.sleep(0.02)
+            time.sleep(0.002)
+
+    def read_to_end(self):
+        """The connection has to close just after the verdict, and without a reset."""
+        self.wait_for(" wins!\n")
+        time.sleep(1.5)
+        assert self.ending == "closed", self.ending
+        return self.text
 
     def last_list(self):
         """Who is at the entrance, by what has been read once all is quiet."""
@@ -100,12 +110,40 @@ def flood_and_start():
         assert "You ran out of time" not in ann.wait_for("You rest.").text
 
 
+def typing_after_dawn(line):
+    lines = "Ann\ncall\nstart\n" + "loud\n" * 200
+    with serving("--seed", "7", "--rounds", "200") as port:
+        undisturbed = Client(port, lines).read_to_end()
+        ann = Client(port, lines, 20_000)
+        time.sleep(4)
+        ann.type(line)
+        assert ann.read_to_end() == undisturbed and undisturbed.endswith("\nBold-1 wins!\n")
+
+
+def typing_while_a_rival_reads_the_dawn():
+    with serving("--seed", "7", "--rounds", "1000") as port:
+        ann = Client(port, "Ann\n", buffer_size=4096).wait_for("Ann arrives.")
+        bo = Client(port, "Bo\ncall\ncall\ncall shy\n")
+        for number in range(1, 1001):
+            for person in (ann, bo) if number % 2 else (bo, ann):
+                person.wait_for(f"Round {number} of 1000. Your turn")
+                if number == 1000:
+                    ann.pace = 4000
+                person.type("rest\n")
+        time.sleep(3)
+        ann.type("chart\n")
+        assert ann.read_to_end().split("Dawn.")[1] == bo.read_to_end().split("Dawn.")[1]
+
+
 def main():
     cases = [
         (calls_and_shoos, 1_000_000),
         (calls_and_shoos, 100_000),
         (comings_and_goings,),
         (flood_and_start,),
+        (typing_after_dawn, "chart\n"),
+        (typing_after_dawn, "\n"),
+        (typing_while_a_rival_reads_the_dawn,),
     ]
     with ThreadPoolExecutor(len(cases)) as pool:
         for run in [pool.submit(*case) for case in cases]:
