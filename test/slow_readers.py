@@ -4,6 +4,7 @@
 How far behind she can get depends on the system's buffers, which a simulated network leaves out.
 """
 import contextlib
+import math
 import os
 import re
 import socket
@@ -22,8 +23,9 @@ def serving(*options):
         try:
             yield int(server.stdout.readline().rpartition(b":")[2])
         finally:
+            stopped = time.monotonic()
             server.terminate()
-    assert server.returncode == 0
+    assert server.returncode == 0 and time.monotonic() - stopped <= 4
 
 
 class Client:
@@ -42,7 +44,7 @@ class Client:
         try:
             while data := self.socket.recv(self.pace // 10 if self.pace else 1 << 20):
                 self.text += data.decode()
-                time.sleep(len(data) / self.pace if self.pace else 0)
+                time.sleep(len(data) / (self.pace or math.inf))
             self.ending = "closed"
         except OSError as error:
             self.ending = error
@@ -59,9 +61,9 @@ class Client:
             assert not ending and time.monotonic() < deadline, (words, ending, self.text[-200:])
             time.sleep(0.002)
 
-    def read_to_end(self):
-        """The connection has to close just after the verdict, and without a reset."""
-        self.wait_for(" wins!\n")
+    def read_to_end(self, last_words=" wins!\n"):
+        """The connection has to close just after those words, and without a reset."""
+        self.wait_for(last_words)
         time.sleep(1.5)
         assert self.ending == "closed", self.ending
         return self.text
@@ -135,6 +137,38 @@ def typing_while_a_rival_reads_the_dawn():
         assert ann.read_to_end().split("Dawn.")[1] == bo.read_to_end().split("Dawn.")[1]
 
 
+# A night that comes to about 16 KB, all but its last move. Then each way for Ann to end it.
+SHORT_NIGHT = ("--seed", "7", "--rounds", "20")
+UNTIL_LAST_MOVE = "Ann\ncall\nstart\n" + "loud\n" * 19
+ENDINGS = {"loud\n": " wins!\n", "quit\n": "Goodbye.\n", "e" * 300 + "\n": "Goodbye.\n"}
+AFTERTHOUGHTS = ["rest\n", "quit\n", "he", "e" * 300, "GET / HTTP/1.1\r\n", "help\n" * 1_000_000]
+
+
+def typing_after_the_end(ending, afterthought):
+    with serving(*SHORT_NIGHT) as port:
+        undisturbed = Client(port, UNTIL_LAST_MOVE + ending).read_to_end(ENDINGS[ending])
+        ann = Client(port, UNTIL_LAST_MOVE + ending, 2500, buffer_size=2048)
+        time.sleep(3)
+        assert ENDINGS[ending] not in ann.text
+        ann.type(afterthought)
+        assert ann.read_to_end(ENDINGS[ending]) == undisturbed
+
+
+def reading_as_the_server_stops(afterthought):
+    with serving(*SHORT_NIGHT) as port:
+        undisturbed = Client(port, UNTIL_LAST_MOVE + "loud\n").read_to_end()
+        ann = Client(port, UNTIL_LAST_MOVE + "loud\n", 2500, buffer_size=2048).wait_for("Round 2")
+        time.sleep(0.5)
+
+        def type_and_hurry():
+            ann.type(afterthought)
+            ann.pace = None
+
+        if afterthought:
+            threading.Timer(2.3, type_and_hurry).start()
+    assert ann.read_to_end() == undisturbed
+
+
 def main():
     cases = [
         (calls_and_shoos, 1_000_000),
@@ -144,6 +178,9 @@ def main():
         (typing_after_dawn, "chart\n"),
         (typing_after_dawn, "\n"),
         (typing_while_a_rival_reads_the_dawn,),
+        *((typing_after_the_end, ending, typed) for ending in ENDINGS for typed in AFTERTHOUGHTS),
+        (reading_as_the_server_stops, None),
+        (reading_as_the_server_stops, "chart\n"),
     ]
     with ThreadPoolExecutor(len(cases)) as pool:
         for run in [pool.submit(*case) for case in cases]:
