@@ -20,6 +20,7 @@
 14. If I fly a route from `ledges` as it's written, I end on that ledge in that many steps, and never bump into rock.
 15. Asking for `ledges` costs no turn, buys no time and changes nothing in the game.
 16. While I keep reading, nothing that others do at the entrance disconnects me. I never lose a reply to my own line, or any news from dusk on, and once I've caught up, the last list that I read of who's at the entrance is true.
+17. If I stay and keep reading, I see the whole dawn, whatever I type after it, within the limit that README.md gives.
 
 ## Other rules
 - A person's name is 1 to 16 ASCII letters or digits, and is unique among those who are waiting, whatever its case. `nobody`, in any case, is refused as if it were taken. A name can't be `chart`, `help` or `quit`, which work at the prompt for a name too, but it can be `start`, `call`, `shoo` or `ledges`. Any other line there that isn't a name, even a blank one, ends the connection, and so does a minute's silence.
@@ -46,4 +47,5 @@
 - A player who leaves keeps their nests, and can still win. The night goes on while a person is left in it, even alone. It ends, unscored, when the last person leaves or is dropped.
 - A player who stops reading is disconnected, after a minute's stall, or a second after 64 KB is waiting or the server reads their `quit`. What others did at the entrance doesn't count toward those 64 KB. A `quit` that's queued behind replies that its sender isn't reading may wait out the minute.
 - In a night with wild birds, the news that ends it doesn't count toward those 64 KB, so its dawn is sent whole however long the night was.
-- Connections close at dawn. Nothing is saved, so stopping the server ends every night, unscored, within 4 seconds. From then on a move is ignored, no turn runs out, and nobody is told who leaves. A dawn that had already come is still sent to everyone who reads it in that time.
+- Whatever I type after my last message is ignored. A goodbye gets the same time to be read as a dawn does, except that after a line that's too long it's a plain minute, however I'm getting on.
+- Connections close at dawn, as soon as the verdict has been read. Nothing is saved, so stopping the server ends every night, unscored, within 4 seconds. From then on a move is ignored, no turn runs out, and nobody is told who leaves. A dawn that had already come is still sent to everyone who reads it in that time.

@@ -66,6 +66,16 @@ each with where it lies from you and the shortest route on your chart, cut into 
 
 It knows only what your chart does, so a ledge that a rival takes is listed until you find the nest.
 
+## On a slow connection
+
+If others flood the entrance, you keep your place, and are spared the news that's out of date.
+
+After dawn, whatever you type is ignored, and the connection closes right after the verdict. The
+server can't tell how far you've read, only how much your system has taken. So it waits while that
+goes on, and then for at least a minute more. Only a line that's typed after that can cost you the
+rest. A system with a 128 KB buffer may take nothing for a minute if you read under 2 KB a second.
+Stopping the server cuts the wait to 4 seconds, and a full server ends it once your system has it all.
+
 ## Wild birds
 
 At the entrance, `call bold` (or just `call`) and `call shy` each add a rival that the server plays,

@@ -12,8 +12,13 @@ const max_line_size = 256
 const goodbye_time = 1s
 const poll_time = 100ms  // between looks at how much a client has yet to receive
 
+// A line that reaches a closed socket resets the connection, and what its sender has yet to read is
+// lost. So a client gets this long to read its last message, after any sign of progress.
+const reading_time = 1m
+
 pub const options: listener.Options = listener.Options {
   shutdown_timeout: 4s,
+  close_wait: reading_time,
   files_per_connection: 0,
   memory_per_connection: 256 << 10,  // a full chart, a full outbox and a share of the cave
   limits: tasks.Limits { cpu: :per_slice(10s), memory: 16 << 20 },
@@ -28,6 +33,13 @@ fn leave(id: PlayerId) {
 }
 
 pub fn handle_connection(edit connection: listener.Connection) {
+  host_player(edit connection)
+  connection.flush()
+  Net.shutdown(connection.socket)
+  ignore_input_while_receiving(connection.socket)
+}
+
+fn host_player(edit connection: listener.Connection) {
   guest = admit(edit connection) else return
   connection.idle_timeout = forever  // A player may wait in silence for rivals.
   socket = connection.socket
@@ -83,6 +95,20 @@ fn outwait_goodbye(id: PlayerId) {
   is_leaving = roost.output_signal(id)
     .wait_until(forever, () => shared_state.read(Shared, state => state.is_leaving(id)))
   if is_leaving { _ = tasks.sleep(goodbye_time) }
+}
+
+// The listener's `close_wait` follows this, and doesn't allow for a client that's still receiving.
+// In a shutdown it does, so the waiting is then left to it.
+fn ignore_input_while_receiving(socket: net.ConnId) {
+  var unacked = Net.unacked_bytes(socket), progressed = Clock.monotonic()
+  while unacked > 0 and Clock.monotonic() - progressed < reading_time and not roost.is_closing() {
+    var ignored = List<u8>()
+    read = tasks.limit_waits(poll_time, () => Net.read(socket, edit ignored, 64 << 10))
+    if read is not :ok(_) | :timed_out { return }
+
+    before = replace(edit unacked, Net.unacked_bytes(socket))
+    if unacked < before { progressed = Clock.monotonic() }
+  }
 }
 
 // Every reply goes through the outbox, so that it stays in order with the news of other players.
