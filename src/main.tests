@@ -850,6 +850,24 @@ test "wild birds' moves are listed between the cave and the standings" with scen
   })
 }
 
+// The points that a dawn gives to this bird.
+fn listed_points(text: Str, name: Str) -> Int {
+  [standing] = text.lines().filter_map(line => line.strip_prefix("{name} ("))
+    else panic("there isn't just one standing")
+  standing.words().get(1)?.to_int() else panic("there are no points")
+}
+
+test "four shy birds go their own ways, each scores, and a seed repeats their night"
+    with scenarios {
+  with_server(rounds: 24, seed: 1, () => {
+    typed = "Ann\n{"call shy\n".repeat(4)}{"rest\n".repeat(24)}"
+    (night, names) = (read_to_end("first", typed), ["Shy-1", "Shy-2", "Shy-3", "Shy-4"])
+    expect Set.of(names.map(name => listed_moves(night, name)[..5].join(", "))).size == 4
+    expect names.all(name => listed_points(night, name) > 0)
+    expect read_to_end("second", typed) == night
+  })
+}
+
 fn from_dusk(text: Str) -> Text { text.cut_text("Dusk.").1 else panic("dusk didn't fall") }
 
 test "a night with wild birds repeats, and reads the same if people type their moves"
