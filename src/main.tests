@@ -1,6 +1,7 @@
 // These tests run the real main on a simulated network and clock.
 import tasks
 import server/scenarios { checkpoint, close, send_sigterm, wait, write_bytes, write_bytes_until }
+import ./dawns { listed_moves, listed_points }
 import ./narration { help }
 
 const greeting = "Clicks in the Cave. What is your name?\n"
@@ -823,14 +824,6 @@ test "of three who call at once, two get a wild bird, and all get one night" wit
   })
 }
 
-// The moves that a dawn lists for this wild bird.
-fn listed_moves(text: Str, name: Str) -> List<Text> {
-  [list] = text.lines().filter_map(line => line.strip_prefix("{name} played: "))
-    else panic("there isn't just one list")
-  (list.strip_suffix(".") else panic("there's no full stop")).split_text(", ")
-    .map(move => copy move)
-}
-
 test "wild birds' moves are listed between the cave and the standings" with scenarios {
   with_server(rounds: 1, () => {
     text = read_to_end("Ann", "Ann\ncall\ncall shy\nstart\nrest\n")
@@ -848,13 +841,6 @@ test "wild birds' moves are listed between the cave and the standings" with scen
         "Nobody nested, so nobody wins.",
       ]
   })
-}
-
-// The points that a dawn gives to this bird.
-fn listed_points(text: Str, name: Str) -> Int {
-  [standing] = text.lines().filter_map(line => line.strip_prefix("{name} ("))
-    else panic("there isn't just one standing")
-  standing.words().get(1)?.to_int() else panic("there are no points")
 }
 
 test "four shy birds go their own ways, each scores, and a seed repeats their night"

@@ -1,5 +1,6 @@
 import random { Rng }
 import ./bots { Bot }
+import ./dawns { listed_moves, listed_points }
 import ./reader { move_from_words }
 import ./referee { Referee }
 
@@ -198,6 +199,35 @@ test "the refereed nights with wild birds reach dawn, and have people who leave 
     "ran out of time", "missed 3 turns", "has left",
   ].filter(words => not read.contains(words))
   expect missing == []
+}
+
+// Each wild bird's points and its first five moves, in 24 rounds with a person who only rests.
+fn wild_flock_night(kind: Kind, size: Int, seed: Int) -> List<(Int, Text)> {
+  var state = Roost { settings: Settings { rounds: 24, turn_time: 0s, seed } }, tx = Tx.for_test()
+  id = state.join(edit tx, "Ann") else panic("the name is free")
+  for _ in 0..size { state.call(edit tx, id, kind) }
+  state.start(edit tx, id)
+  for _ in 0..24 { state.play(edit tx, id, :rest) }
+  text = state.take_outbox(id).text
+  List.filled_by(size, i => {
+    name = "{kind.title}-{i + 1}"
+    (listed_points(text, name), listed_moves(text, name)[..5].join(", "))
+  })
+}
+
+// The least sum for four birds is what they averaged in single file. Fewer must do as well each.
+test "however many wild birds are of one kind, they part ways, and each is a rival" {
+  set_time_limit(120s)
+  (kind, sum_for_four) = each((Kind.bold, 44), (Kind.shy, 32))
+  size = each(2..5)
+  nights = List.filled_by(100, i => wild_flock_night(kind, size, i + 1))
+  expect nights.sum(birds => birds.sum(bird => bird.0)) >= 100 * sum_for_four * size / 4
+  for i in 0..size {
+    expect nights.count(birds => birds[i].0 == 0) <= 5
+    for other in 0..i {
+      expect nights.count(birds => birds[i].1 == birds[other].1) <= 25
+    }
+  }
 }
 
 // Dawn shows the cave, so one that came again would be no secret.
