@@ -29,6 +29,7 @@
 - A wild bird takes the lowest number that's free for its kind in its flock, and `shoo` sends away the one that came last. They all go when the last person leaves the entrance.
 - After dusk, `call` and `shoo` are refused and cost no turn. A `call` for anything but `bold` or `shy` gets its hint at any time, as a bad route does.
 - Over 24 rounds against one person who only rests, on seeds 1 to 100, a bold bird averages at least 19 points and a shy one 17, and neither ever scores 0.
+- With four birds of one kind in such a night, none scores 0 on more than 5 of those seeds, and their scores add up to an average of at least 44 if they're bold, or 32 if they're shy.
 - With `--seed`, the same flock and the same moves by its people give the same night, whatever else the server is doing.
 - Wild birds don't hold up other nights noticeably. A thousand rounds with four of them, and a person who answers at once, take under 20 seconds.
 - Seats go by order of arrival, and so do the letters and the order of names at dusk and among ties at dawn.

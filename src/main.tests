@@ -848,7 +848,13 @@ test "four shy birds go their own ways, each scores, and a seed repeats their ni
   with_server(rounds: 24, seed: 1, () => {
     typed = "Ann\n{"call shy\n".repeat(4)}{"rest\n".repeat(24)}"
     (night, names) = (read_to_end("first", typed), ["Shy-1", "Shy-2", "Shy-3", "Shy-4"])
-    expect Set.of(names.map(name => listed_moves(night, name)[..5].join(", "))).size == 4
+
+    // There are three ways out, so two birds share a tunnel as far as its first ledge.
+    for (moves, openings) in [(2, 3), (6, 4)] {
+      expect Set.of(names.map(name => listed_moves(night, name)[..moves].join(", "))).size
+        == openings
+    }
+
     expect names.all(name => listed_points(night, name) > 0)
     expect read_to_end("second", typed) == night
   })

@@ -225,18 +225,19 @@ pub fn Night.play_wild_turns(edit self, now: MonotonicTime) {
     invariant @spares_people(old self, now)
     decreases @game.turns.left()
 
-    :wild(kind, _) = @players[seat].identity else return
-    @play(@players[seat].id, wild_move(@game, seat, kind), now)
+    :wild(kind, number) = @players[seat].identity else return
+    @play(@players[seat].id, wild_move(@game, seat, kind, number), now)
   }
 }
 
 // This is all of the game that a wild bird is given.
-fn wild_move(game: Game, seat: Seat, kind: Kind) -> Move {
+fn wild_move(game: Game, seat: Seat, kind: Kind, number: Int) -> Move {
   claim if game.turns.current == seat { game.refusal(seat, result) is none }
   claim result != :click(if kind is :bold { :soft } else { :loud })
 
   view = view_of(game.birds[seat], game.cave.entrance)
-  choose_move(kind, view, score_of(game, seat).nests, game.turns.last_round - game.turns.round + 1)
+  turns_left = game.turns.last_round - game.turns.round + 1
+  choose_move(kind, number, view, score_of(game, seat).nests, turns_left)
 }
 
 // What the bird that moved is told. It doesn't learn who heard its click.

@@ -335,15 +335,16 @@ pub fn time_runs_out(
   proof_only(not look_alike(old_a, old_b, me) or look_alike_or_end(a, b, me))
 }
 
-// A wild bird can't cheat (rule 11). Its move depends only on the round, what its own nests are
-// worth, and its chart as seen from the entrance. Here even the entrances may be at different
-// spots.
-pub proof fn wild_bird_moves_alike(a: Game, b: Game, me: Seat, kind: Kind) {
+// A wild bird can't cheat (rule 11). Its move depends only on its name, the round, what its own
+// nests are worth, and its chart as seen from the entrance. Here even the entrances may be at
+// different spots.
+pub proof fn wild_bird_moves_alike(a: Game, b: Game, me: Seat, kind: Kind, number: Int) {
   require me < a.birds.size, me < b.birds.size
   require a.turns.round == b.turns.round, a.turns.last_round == b.turns.last_round
   require every bar: Worth { nests_worth(a, me, bar) == nests_worth(b, me, bar) }
   require chart_alike(a.birds[me], b.birds[me], a.cave.entrance, b.cave.entrance)
-  claim if wild_move(a, me, kind) returns move_a and wild_move(b, me, kind) returns move_b {
+  claim if wild_move(a, me, kind, number) returns move_a
+      and wild_move(b, me, kind, number) returns move_b {
     move_a == move_b
   }
 
@@ -354,12 +355,12 @@ pub proof fn wild_bird_moves_alike(a: Game, b: Game, me: Seat, kind: Kind) {
 }
 
 // So whatever the proofs above hide from a person is hidden from a wild bird too.
-pub proof fn wild_bird_knows_no_more(a: Night, b: Night, me: Seat, kind: Kind) {
+pub proof fn wild_bird_knows_no_more(a: Night, b: Night, me: Seat, kind: Kind, number: Int) {
   require look_alike(a, b, me)
-  claim if wild_move(a.game, me, kind) returns move_a
-      and wild_move(b.game, me, kind) returns move_b {
+  claim if wild_move(a.game, me, kind, number) returns move_a
+      and wild_move(b.game, me, kind, number) returns move_b {
     move_a == move_b
   }
 
-  wild_bird_moves_alike(a.game, b.game, me, kind)
+  wild_bird_moves_alike(a.game, b.game, me, kind, number)
 }

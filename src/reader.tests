@@ -6,17 +6,18 @@ import ./chart { Mark }
 import ./game { Move }
 import ./grid { Spot }
 import ./picture { View }
-import ./wild { Kind, choose_move }
+import ./wild { choose_move }
 
 // The words end with the news that it's this bird's turn.
-pub fn move_from_words(kind: Kind, words: Str) -> Move {
+pub fn move_from_words(name: Str, words: Str) -> Move {
   lines = words.lines()
   [.., perch, prompt] = lines else panic("there's no news")
   ["Round", round, "of", last_round, "Your", ..] =
     prompt.words().list() else panic("it isn't this bird's turn")
   turns_left = number_in(last_round) - number_in(round) + 1
   choose_move(
-    kind,
+    if name.starts_with("Bold") { :bold } else { :shy },
+    number_in(name),
     read_view(last_picture(lines), read_perch(perch)),
     read_nests(prompt),
     turns_left,

@@ -127,8 +127,7 @@ fn Roost.act(edit self, edit tx: Tx, edit mirror: Mirror, edit rng: Rng, sleepy_
 // The referee's wild birds know only the words that it has sent to their seats.
 fn play_from_words(edit referee: Referee) {
   while referee.mover() is some(seat) and referee.flyers[seat].is_wild() {
-    kind: Kind = if referee.flyers[seat].name.starts_with("Bold") { :bold } else { :shy }
-    referee.play(seat, move_from_words(kind, referee.flyers[seat].unread))
+    referee.play(seat, move_from_words(referee.flyers[seat].name, referee.flyers[seat].unread))
   }
 }
 

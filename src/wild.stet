@@ -19,6 +19,17 @@ pub table Kind | title: Str | click: Click {
 const poor_worth = 3
 const last_few_turns = 8
 
+// Birds of one kind would choose alike, and fly in single file. So each number after the first
+// leans toward one of the entrance's three ways out.
+table leaning(number: Int) -> Direction? {
+  2    => :west
+  3    => :south
+  4    => :east
+  else => none
+}
+
+const lean_strength = 0.8  // It was found by trial. Under 1, it leaves every prospect some appeal.
+
 // What a bird could do at a spot, the worth of the nest that it hopes for by that, and how many
 // turns that nest would take once it's there.
 data Prospect { move: Move, worth: F64, turns: Int }
@@ -34,10 +45,11 @@ pub spec fn is_fitting(move: Move, kind: Kind, perch: Mark?) -> Bool {
   }
 }
 
-// Goes for the prospect that adds the most to its score for each turn spent, and rests if none adds
-// anything before dawn. `nests` are those that count toward its score, best first, and `turns_left`
-// includes this turn.
-pub fn choose_move(kind: Kind, view: View, nests: [Worth], turns_left: Int) -> Move uses nothing {
+// Goes for the prospect that adds the most to its score for each turn spent, weighed by its
+// leaning, and rests if none adds anything before dawn. `number` is the one in its name, `nests`
+// are those that count toward its score, best first, and `turns_left` includes this turn.
+pub fn choose_move(kind: Kind, number: Int, view: View, nests: [Worth], turns_left: Int) -> Move
+    uses nothing {
   claim is_fitting(result, kind, view.mark_at(view.here))
 
   passages = view.passages()
@@ -50,7 +62,7 @@ pub fn choose_move(kind: Kind, view: View, nests: [Worth], turns_left: Int) -> M
 
     for prospect in prospects_at(kind, view, spot, depths[spot]) {
       turns = steps.ceil_div(max_flight) + prospect.turns
-      rate = (prospect.worth - to_beat) / F64(turns)
+      rate = (prospect.worth - to_beat) / F64(turns) * appeal(number, spot.seen_from(view.entrance))
       if turns <= turns_left and rate > best_rate {
         (goal, move_there, best_rate) = (spot, prospect.move, rate)
       }
@@ -58,6 +70,14 @@ pub fn choose_move(kind: Kind, view: View, nests: [Worth], turns_left: Int) -> M
   }
 
   if goal == view.here { move_there } else { :fly(route_toward(goal, steps_to)) }
+}
+
+// This is over 1 on the side of the entrance that the bird leans toward, and under 1 on the other.
+fn appeal(number: Int, offset: Spot) -> F64 {
+  side = leaning(number) else return 1.0
+  steps = offset.x.abs() + offset.y.abs()
+  if steps == 0 { return 1.0 }
+  1.0 + lean_strength * F64(offset.x * side.dx + offset.y * side.dy) / F64(steps)
 }
 
 fn worth_to_beat(nests: [Worth], turns_left: Int) -> Int {

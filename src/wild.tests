@@ -11,7 +11,7 @@ fn play_alone(kind: Kind, cave: Cave, rounds: Int) -> (List<Move>, Int) {
     var move = Move.rest
     if seat == 1 {
       view = view_of(game.birds[seat], cave.entrance)
-      move = choose_move(kind, view, score_of(game, seat).nests, rounds - moves.size)
+      move = choose_move(kind, 1, view, score_of(game, seat).nests, rounds - moves.size)
       moves.push(move)
     }
 
