@@ -204,6 +204,28 @@ test "a silent player's turn passes after a minute, and the third miss ends the 
   })
 }
 
+type Millis = Int where 0 <= it < 1000
+
+// Work takes no time here. On a real server, a prompt takes a while to reach its player, and a
+// crowd's late turns take a while to end, so each end of the second needs room to spare.
+test "whenever a turn begins, it runs out well inside the second after its time" (
+  start: Millis,
+  extra: Millis,
+) with scenarios {
+  turn_time = 1s + Duration.from_ms(extra)
+  with_server(turn_time: turn_time, () => {
+    _ = send("Ann", "Ann\ncall\n")
+    wait(Duration.from_ms(start))
+    _ = write_bytes_until("Ann", "start\n", 1s, so_far => so_far.bytes().contains("Your turn"))
+    for _ in 0..3 {
+      prompted = checkpoint().at
+      _ = write_bytes_until("Ann", "", 5s, so_far => so_far.bytes().contains("You"))
+      overrun_ms = checkpoint().at - prompted - turn_time.ms()
+      expect 100 <= overrun_ms <= 400
+    }
+  })
+}
+
 test "a player who floods the server and reads nothing doesn't hold up a rival" with scenarios {
   with_server(() => {
     begin_night(["ann", "bo"])
