@@ -42,7 +42,7 @@
 - A click's range is the sound's, so all birds hear equally well. A listener is told who clicked, and whether softly or loudly.
 - A bird may build any number of nests. Those beyond its best three only keep rivals off.
 - Birds that tie share the win. If nobody nested, nobody wins.
-- A player who runs out of time rests, up to a second after the limit. The third miss in a row ends that player's connection.
+- A player who runs out of time rests, never before the limit and up to a second after it, on a server no more crowded than README.md says. The third miss in a row ends that player's connection.
 - Every player is told whose turn it is and who has left, however far off they are.
 - A lost connection ends a player's night, and there's no coming back to it.
 - A player who leaves keeps their nests, and can still win. The night goes on while a person is left in it, even alone. It ends, unscored, when the last person leaves or is dropped.

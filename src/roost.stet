@@ -12,8 +12,12 @@ import ./turns { Rounds, max_birds, min_birds }
 import ./wild { Kind }
 
 const max_outbox_size = 64 << 10  // A player who falls further behind than this is disconnected.
-const tick = 1s                   // A turn may run over its time by this much.
 const output_added = tasks.Notify.new()
+
+// A turn may run a second over its time. `grace` lets its prompt reach the player, so that it never
+// seems short, and what's left after a tick is for the work of ending a crowd's turns.
+const grace = 200ms
+const tick = 50ms
 
 // How far ahead of a person the news of others at the entrance may get, and how much of it she's
 // taken to have read at each `catch_up`.
@@ -155,7 +159,8 @@ pub fn is_closing() -> Bool { listener.is_draining() }
 // Runs until the server stops, and ends the turns that have taken too long.
 pub fn keep_time() {
   while tasks.sleep(tick) is :woke {
-    for night_id in shared_state.read(Shared, state => state.late_nights(Clock.monotonic())) {
+    late = shared_state.read(Shared, state => state.late_nights(Clock.monotonic() - grace))
+    for night_id in late {
       tasks.isolated(() => {
         if is_closing() { return }
         shared_state.change(Shared, (state, tx) => state.time_out(edit tx, night_id))
