@@ -3,7 +3,7 @@ import ./cave { Cave }
 import ./chart { Chart, Clarity, Nests, Seat, gains_only_outline, has_charted, is_truthful, note }
 import ./flight { Flight, Route, fly }
 import ./grid { Spot }
-import ./paths { is_within }
+import ./paths { are_distances, distances, is_within }
 import ./sound { Bearing, Click, echo, echoes, is_bearing, is_in_scrap, overhear }
 
 pub data Bird { spot: Spot, chart: Chart }
@@ -64,11 +64,12 @@ pub fn spread_click(
   }
 
   from = birds[caller].spot
+  from_caller = distances(cave.passages, from, click.range)
   var bearings = List<Bearing?>()
   for seat in 0..birds.size {
     invariant bearings.size == seat and birds.size == (old birds).size
 
-    bearings.push(birds[seat].hear(cave, nests, from, click, seat == caller))
+    bearings.push(birds[seat].hear(cave, nests, from, click, from_caller, seat == caller))
   }
 
   bearings
@@ -110,8 +111,10 @@ fn Bird.hear(
   nests: Nests,
   from: Spot,
   click: Click,
+  from_caller: Map<Spot, Size>,
   is_caller: Bool,
 ) -> Bearing? {
+  proved require are_distances(from_caller, cave.passages, from, click.range)
   claim has_heard(old self, self, result, cave, nests, from, click, is_caller)
 
   if is_caller {
@@ -120,7 +123,7 @@ fn Bird.hear(
     return none
   }
 
-  hearing = try overhear(cave, from, click, @spot)
+  hearing = try overhear(cave, from, click, from_caller, @spot)
   note(edit @chart, cave, nests, hearing.scrap, :faint)
   hearing.bearing
 }

@@ -1,5 +1,5 @@
 // Shortest paths through open passages. Sound spreads along these, and birds fly along them.
-import ./grid { Direction, Spot, are_neighbors, beside, ends_at }
+import ./grid { Direction, Spot, are_neighbors, ends_at }
 
 // The spots that are open. Every other spot is rock.
 pub type Passages = Set<Spot>
@@ -54,21 +54,31 @@ pub proof fn within_by_distance(passages: Passages, from: Spot, to: Spot, steps:
   }
 }
 
-// The length of the shortest path to each spot that's within `range` steps of `from`.
+// Whether this has the length of the shortest path to each spot that's within `range` steps of
+// `from`, and no other spot.
+pub spec fn are_distances(
+  found: Map<Spot, Size>,
+  passages: Passages,
+  from: Spot,
+  range: Size,
+) -> Bool {
+  (every spot: Spot { found.has(spot) == is_within(passages, from, spot, range) })
+    and (every spot, steps in found {
+      steps <= range
+        and is_within(passages, from, spot, steps)
+        and not is_within(passages, from, spot, steps - 1)
+    })
+    and every spot: Spot {
+      every limit in 0..=range {
+        is_within(passages, from, spot, limit)
+          == (found.get(spot) is some(steps) and steps <= limit)
+      }
+    }
+}
+
 pub fn distances(passages: Passages, from: Spot, range: Size) -> Map<Spot, Size> {
   require passages.has(from)
-  claim every spot: Spot { result.has(spot) == is_within(passages, from, spot, range) }
-  claim every spot, steps in result {
-    steps <= range
-      and is_within(passages, from, spot, steps)
-      and not is_within(passages, from, spot, steps - 1)
-  }
-
-  claim every spot: Spot {
-    every limit in 0..=range {
-      is_within(passages, from, spot, limit) == (result.get(spot) is some(steps) and steps <= limit)
-    }
-  }
+  claim are_distances(result, passages, from, range)
 
   var reached = Map<Spot, Size>(), wave = Set<Spot>()
   reached[from] = 0
@@ -121,7 +131,36 @@ fn next_wave(passages: Passages, reached: Map<Spot, Size>, wave: Set<Spot>) -> S
         and any via in wave { are_neighbors(via, spot) })
   }
 
-  beside(wave).filter(spot => passages.has(spot) and not reached.has(spot))
+  var next = Set<Spot>()
+  for via in wave {
+    invariant every spot: Spot {
+      next.has(spot)
+        == (passages.has(spot)
+          and not reached.has(spot)
+          and any done in wave { not _rest.has(done) and are_neighbors(done, spot) })
+    }
+
+    add_unreached(edit next, passages, reached, via.neighbors())
+  }
+
+  next
+}
+
+fn add_unreached(
+  edit next: Set<Spot>,
+  passages: Passages,
+  reached: Map<Spot, Size>,
+  spots: [Spot],
+) {
+  claim every spot: Spot {
+    next.has(spot)
+      == ((old next).has(spot)
+        or (spots.has(spot) and passages.has(spot) and not reached.has(spot)))
+  }
+
+  for spot in spots {
+    if passages.has(spot) and not reached.has(spot) { next.add(spot) }
+  }
 }
 
 fn record(edit reached: Map<Spot, Size>, wave: Set<Spot>, steps: Size) {

@@ -1,7 +1,7 @@
 // What a click tells the bird that makes it, and a bird that overhears it.
 import ./cave { Cave }
 import ./grid { Direction, Spot, are_neighbors, beside, is_ahead }
-import ./paths { Passages, distances, is_distance, is_within, within_more }
+import ./paths { Passages, are_distances, distances, is_distance, is_within, within_more }
 
 // A listener's scrap of map has this many of the steps that the sound took to reach it, and the
 // ledges that are this close to the caller.
@@ -162,8 +162,16 @@ pub type Bearing = List<Direction>
 
 pub data Hearing { bearing: Bearing, scrap: Set<Spot> }
 
-pub fn overhear(cave: Cave, caller: Spot, click: Click, listener: Spot) -> Hearing? {
+// `from_caller` is the same for every listener, and finding it is most of what a click costs.
+pub fn overhear(
+  cave: Cave,
+  caller: Spot,
+  click: Click,
+  from_caller: Map<Spot, Size>,
+  listener: Spot,
+) -> Hearing? {
   require cave.passages.has(caller), cave.passages.has(listener)
+  proved require are_distances(from_caller, cave.passages, caller, click.range)
   claim (result is not none) == is_within(cave.passages, caller, listener, click.range)
   claim if result is some(hearing) {
     every spot in hearing.scrap { carries(cave.passages, caller, click, listener, spot) }
@@ -179,9 +187,13 @@ pub fn overhear(cave: Cave, caller: Spot, click: Click, listener: Spot) -> Heari
     is_bearing(hearing.bearing, cave.passages, caller, click, listener)
   }
 
-  from_caller = distances(cave.passages, caller, click.range)
   direct = try from_caller.get(listener)
-  from_listener = distances(cave.passages, listener, click.range)
+  from_listener = if listener == caller {
+    from_caller
+  } else {
+    distances(cave.passages, listener, click.range)
+  }
+
   var scrap = Set<Spot>()
   for spot, out in from_caller {
     back = from_listener.get(spot) else continue

@@ -2,10 +2,14 @@ import ./drawings { at, draw_cave }
 
 fn corridor() -> Cave { draw_cave(["E{".".repeat(30)}"]) }
 
+fn hear(cave: Cave, caller: Spot, click: Click, listener: Spot) -> Hearing? {
+  overhear(cave, caller, click, distances(cave.passages, caller, click.range), listener)
+}
+
 test "a soft click carries 10 steps, and a loud one 22" {
   (click, range) = each((Click.soft, 10), (Click.loud, 22))
-  expect overhear(corridor(), at(0, 0), click, at(range, 0)) is not none
-  expect overhear(corridor(), at(0, 0), click, at(range + 1, 0)) is none
+  expect hear(corridor(), at(0, 0), click, at(range, 0)) is not none
+  expect hear(corridor(), at(0, 0), click, at(range + 1, 0)) is none
 }
 
 test "an echo comes back from half as far" {
@@ -23,24 +27,24 @@ test "a wall's distance is given only if the wall echoes" {
 
 test "a thin wall stops a click, and the bearing follows the way around it" {
   cave = draw_cave(["E......", "######.", "......."])
-  expect overhear(cave, at(0, 0), :soft, at(0, 2)) is none
+  expect hear(cave, at(0, 0), :soft, at(0, 2)) is none
   expect not echo(cave.passages, at(0, 0), :loud).has(at(0, 2))
 
-  hearing = overhear(cave, at(0, 0), :loud, at(0, 2)) else panic("not heard")
+  hearing = hear(cave, at(0, 0), :loud, at(0, 2)) else panic("not heard")
   expect hearing.bearing == [:east]
   expect hearing.scrap == Set.of([at(0, 2), at(1, 2), at(2, 2), at(3, 2), at(4, 2)])
 }
 
 test "a sound can arrive on two sides at once, or on none" {
   cave = draw_cave(["E..", ".#.", "..."])
-  expect overhear(cave, at(0, 0), :soft, at(2, 2))?.bearing == [:north, :west]
-  expect overhear(cave, at(1, 0), :soft, at(1, 2))?.bearing == [:east, :west]
-  expect overhear(cave, at(0, 0), :soft, at(0, 0))?.bearing == []
+  expect hear(cave, at(0, 0), :soft, at(2, 2))?.bearing == [:north, :west]
+  expect hear(cave, at(1, 0), :soft, at(1, 2))?.bearing == [:east, :west]
+  expect hear(cave, at(0, 0), :soft, at(0, 0))?.bearing == []
 }
 
 fn ledges_overheard(click: Click, listener_x: Int) -> List<Int> {
   cave = draw_cave(["12..3.E................"])
-  hearing = overhear(cave, cave.entrance, click, at(listener_x, 0)) else panic("not heard")
+  hearing = hear(cave, cave.entrance, click, at(listener_x, 0)) else panic("not heard")
   hearing.scrap.keys().filter_map(spot => cave.ledges.get(spot).map(worth => Int(worth))).sorted()
 }
 
