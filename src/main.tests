@@ -914,6 +914,7 @@ test "a night with wild birds repeats, and reads the same if people type their m
 }
 
 const no_free_ledge = "There's no free ledge on your chart.\n"
+const ledges_warning = "It goes by your chart alone, so a rival may already have nested on one.\n"
 
 // Ann and Bo begin a night of 24 rounds in the cave of seed 7.
 fn with_ann_and_bo(scenario: fn()) {
@@ -941,7 +942,8 @@ test "ledges can be a name, has nothing to list before a bird has looked, and co
   with_server(rounds: 24, seed: 7, () => {
     expect join("ledges").contains("ledges arrives. At the entrance: ledges.\n")
     expect send("ledges", "quit\n") == "Goodbye.\n"
-    expect join("Ann").contains("with a route to each. It costs no turn.\nAt any time")
+    expect join("Ann")
+      .contains("with a route to each. It costs no turn.\n{ledges_warning}At any time")
     expect send("Ann", "ledges\n") == "The night hasn't begun yet.\n"
     _ = send("Bo", "Bo\nstart\n")
     _ = receive("Ann")
@@ -1025,6 +1027,24 @@ test "ledges doesn't give away a rival's nest that I haven't found" with scenari
     expect send("Ann", "ledges\n") == ledges_after_loud
     _ = send("Ann", "rest\n")
     expect receive("Bo").starts_with("You're at Bo's nest.\n")
+  })
+}
+
+test "the help warns that a listed ledge may be taken, and it's listed until I find the nest"
+    with scenarios {
+  with_ann_and_bo(() => {
+    take_turns(["fly sswsss", "soft", "rest"], ["fly sswsss", "fly e"])
+    for move in ["nest", "rest"] { _ = send("Bo", "{move}\n") }
+    _ = receive("Ann")
+    expect send("Ann", "ledges\n").lines() == [
+      "Worth 3 (1 east), 1 step: fly e.",
+      "Worth 5 (1 west, 1 south), 2 steps: fly sw.",
+      "Worth 3 (1 east, 4 south), 5 steps: fly essss.",
+    ]
+    expect send("Ann", "fly e\n").contains("You're at Bo's nest.\n")
+    expect send("Ann", "ledges\n").lines()
+      == ["Worth 5 (2 west, 1 south), 3 steps: fly sww.", "Worth 3 (4 south), 4 steps: fly ssss."]
+    expect send("Ann", "help\n").contains("\n{ledges_warning}At any time")
   })
 }
 

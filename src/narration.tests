@@ -9,6 +9,7 @@ test "a sound from opposite sides, or from three, names each one" {
 expect help().contains(
   "\nThe order of turns reverses each round.\n"
     + "`ledges` lists the free ledges on your chart, with a route to each. It costs no turn.\n"
+    + "It goes by your chart alone, so a rival may already have nested on one.\n"
     + "At any time"
 )
 
