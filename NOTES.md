@@ -1,7 +1,7 @@
 # Notes
 
 ## Open questions
-- Should `ledges` leave out a ledge whose nest I haven't found? The request for it says to leave out those that have a nest, but that would tell me where a rival nested unheard, against rule 4. So such a ledge stays listed until my chart shows the nest. Dropping it sooner would mean changing rule 4.
+None.
 
 ## Rules that must always hold
 1. Sound never passes through rock. I hear a click when the shortest open path to me is within the click's range, and at no other time.
@@ -36,6 +36,7 @@
 - The bird that ends a round also begins the next. Those are two turns: each is announced, has the full time, and is a miss of its own if it's missed. A move that comes too late for the first is played in the second.
 - Commands can be in either case. Once a player has a name, a blank line is ignored and an unknown command gets a hint. A line over 256 bytes ends the connection.
 - A route can be written as `e3 n2`, `eeenn` or `east 3 north 2`. One of more than six steps is refused, and a bump into rock uses up the turn.
+- A ledge stays listed until my chart shows its nest, since dropping it sooner would break rule 4. The help warns of this.
 - A route from `ledges` keeps to the spots that my chart shows as open, ledges and nests among them, since a way through the blank would tell me of passages that I haven't heard. So the cave may have a shorter one, and "no route" means none on my chart.
 - Where routes to a ledge are equally short, each step prefers north, then east, south and west. The ledges with the fewest steps come first and those with no route last, and ties go to the one further north, then further west.
 - Birds don't block or sense each other, and may share a spot. A bird that's on a ledge notices a rival nesting there.

@@ -29,6 +29,7 @@ pub fn help() -> Text {
     A rival who hears you gets a bearing, and may learn of the ledges near you.
     The order of turns reverses each round.
     `ledges` lists the free ledges on your chart, with a route to each. It costs no turn.
+    It goes by your chart alone, so a rival may already have nested on one.
     At any time: chart, help, quit. Before the night begins: start.
     At the entrance, `call bold` or `call shy` adds a wild rival. `shoo` removes one.
     {legend}
