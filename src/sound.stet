@@ -212,7 +212,6 @@ pub fn overhear(
       == (from_caller.get(listener.step(side)) is some(out) and out < direct)
   } by {
     spec via = listener.step(side)
-    prove not is_within(cave.passages, caller, listener, direct - 1)
     prove is_within(cave.passages, caller, via, direct - 1)
       == (from_caller.get(via) is some(out) and out < direct)
   }
