@@ -1,7 +1,7 @@
 # Notes
 
 ## Open questions
-None.
+- Should a slow reader's first turns wait until she has read the dusk? For now they don't. After a flood at the entrance, 64 KB of old news can be ahead of it, or a whole receive buffer if she reads under 10 KB a second. If that takes her three turns to read, as at 4 KB a second with `--turn-time 5s`, she's dropped for missing them, which strains rule 16. Waiting for her would strain rule 7.
 
 ## Rules that must always hold
 1. Sound never passes through rock. I hear a click when the shortest open path to me is within the click's range, and at no other time.
@@ -43,11 +43,11 @@ None.
 - A click's range is the sound's, so all birds hear equally well. A listener is told who clicked, and whether softly or loudly.
 - A bird may build any number of nests. Those beyond its best three only keep rivals off.
 - Birds that tie share the win. If nobody nested, nobody wins.
-- A player who runs out of time rests, never before the limit and up to a second after it, on a server no more crowded than README.md says. The third miss in a row ends that player's connection.
+- A player who runs out of time rests, never before the limit and up to a second after it, with up to 1,000 nights that are silent from dusk, or 500 of any kind. The third miss in a row ends that player's connection.
 - Every player is told whose turn it is and who has left, however far off they are.
 - A lost connection ends a player's night, and there's no coming back to it.
 - A player who leaves keeps their nests, and can still win. The night goes on while a person is left in it, even alone. It ends, unscored, when the last person leaves or is dropped.
 - A player who stops reading is disconnected, after a minute's stall, or a second after 64 KB is waiting or the server reads their `quit`. What others did at the entrance doesn't count toward those 64 KB. A `quit` that's queued behind replies that its sender isn't reading may wait out the minute.
 - In a night with wild birds, the news that ends it doesn't count toward those 64 KB, so its dawn is sent whole however long the night was.
-- Whatever I type after my last message is ignored. A goodbye gets the same time to be read as a dawn does, except that after a line that's too long it's a plain minute, however I'm getting on.
+- Whatever I type after my last message is ignored, and a goodbye gets the same time to be read as a dawn does. After a line that's too long, that time is a minute of my silence, however much my system is still taking.
 - Connections close at dawn, as soon as the verdict has been read. Nothing is saved, so stopping the server ends every night, unscored, within 4 seconds. From then on a move is ignored, no turn runs out, and nobody is told who leaves. A dawn that had already come is still sent to everyone who reads it in that time.

@@ -66,15 +66,27 @@ each with where it lies from you and the shortest route on your chart, cut into 
 
 It knows only what your chart does, so a ledge that a rival takes is listed until you find the nest.
 
-## On a slow connection
+## On a slow connection, or a crowded server
 
 If others flood the entrance, you keep your place, and are spared the news that's out of date.
 
 After dawn, whatever you type is ignored, and the connection closes right after the verdict. The
 server can't tell how far you've read, only how much your system has taken. So it waits while that
-goes on, and then for at least a minute more. Only a line that's typed after that can cost you the
-rest. A system with a 128 KB buffer may take nothing for a minute if you read under 2 KB a second.
-Stopping the server cuts the wait to 4 seconds, and a full server ends it once your system has it all.
+goes on, and **the limit is a minute in which your system takes nothing.** After that, you may lose
+the rest. With a buffer of 128 KB, that can happen if you read under 2 KB a second. Stopping the
+server cuts the wait to 4 seconds, and a full server may end it once your system has all the text.
+
+A turn that runs out ends within a second of its limit, and never before. As measured on one core,
+with four wild birds in each night:
+
+| Nights at once | At most this late |
+|-|-|
+| 1,000 whose people are silent from dusk | 0.3 s |
+| 10,000 of those | 0.5 s |
+| 500 that all run out in the same instant, well into the night | 0.8 s |
+| 1,000 of those | 1.4 s |
+
+So the second holds for 1,000 silent nights, and for 500 in the worst case that was found.
 
 ## Wild birds
 
@@ -86,8 +98,11 @@ only softly.
 A wild bird goes only by what a person in its seat would have read. It heads for the ledge, or the
 edge of its chart, that promises the most for the turns that it would take, and rests if nothing
 promises a better score by dawn. Against a person who only rests, over 24 rounds on seeds 1 to 100,
-a bold one averages 20.7 points and a shy one 18.3. At dawn, each one's moves are listed as you
-could have typed them:
+a bold one averages 20.7 points and a shy one 18.3.
+
+Birds of one kind spread out: the second leans west, the third south and the fourth east. On those
+seeds, four bold birds average 72.1 points between them and four shy ones 63.8, and none scores 0 in
+more than 2 nights. At dawn, each one's moves are listed as you could have typed them:
 
     Bold-1 played: loud, fly eeseee, fly es, nest.
 
@@ -141,8 +156,8 @@ What a player is sent:
 Wild birds:
 
 - The rules above hold for a move whether a person or a wild bird makes it.
-- The move that a wild bird chooses depends only on its kind, the round, the night's length, what
-  its own nests are worth, and its own spot and chart as seen from the entrance.
+- The move that a wild bird chooses depends only on its name (its kind and number), the round, the
+  night's length, what its own nests are worth, and its own spot and chart as seen from the entrance.
 - That move is never refused. A bold one never chooses a soft click, nor a shy one a loud click.
 - Playing the wild birds' turns comes to an end, at a person's turn or with the night over. It takes
   no bird out of the night and costs no person a turn, and the next turn's time starts afresh.
@@ -164,13 +179,15 @@ long a rival takes over a turn. These too are only tested:
 - that `ledges` lists just the ledges that your chart shows as free, in order, and gives the
   shortest route on your chart whenever there is one
 - that a cave has enough ledges, with better ones further in, and that each night gets a new one
-- that a late turn is ended when its time is up and no sooner, so that dawn does come
+- that a late turn is ended when its time is up and no sooner, even in a crowd, so that dawn does come
+- that a flood at the entrance costs you only old news, and that typing after dawn costs you nothing
 - that a night ends alike for all who are in it and reading, even as the server stops
 - that the wild birds' turns are played after everything that happens in a night
 - that all that a wild bird goes by can be read from the words for its seat
 - that dawn lists all of a wild bird's moves, that people who typed them would give you the same
   night, and that a seed repeats it
-- how well wild birds score, how quickly they play, and that a long dawn is sent whole
+- how well wild birds score, that they spread out, how quickly they play, and that a long dawn is
+  sent whole
 - reading commands, refusing names, gathering flocks, calling and shooing, and disconnections
 
 src/roost.tests compares every word of four nights at once with a plain referee, src/referee.tests.
@@ -180,6 +197,8 @@ know. src/main.tests runs the server on a simulated network. In test/flocks.py, 
 nights at once against the built server, and check their charts and scores against the cave at dawn.
 test/long_night.py times a thousand rounds with four wild birds. test/all_ledges.py flies to every
 ledge of a cave by typing its listed route, and checks that a flood of `ledges` buys no time.
+test/slow_readers.py reads slowly through floods and dawns, and test/crowd.py times the turns of a
+thousand silent nights. slow/late_typing.py tries the minute's limit, and has to be run by hand.
 
 ## The code
 
