@@ -65,10 +65,16 @@ each with where it lies from you and the shortest route on your chart, cut into 
     Worth ? (5 south), no route.
 
 It knows only what your chart does, so a ledge that a rival takes is listed until you find the nest.
+The help warns of this.
 
 ## On a slow connection, or a crowded server
 
 If others flood the entrance, you keep your place, and are spared the news that's out of date.
+
+A player who runs out of time rests, and the third miss in a row ends that player's connection.
+**A turn never waits for its player to read.** So if you read too slowly, you can miss three turns
+and be dropped, after a flood as at any other time. With `--turn-time 5s`, that has been seen after
+a flood at 4 KB a second, and not at 8 KB a second.
 
 After dawn, whatever you type is ignored, and the connection closes right after the verdict. The
 server can't tell how far you've read, only how much your system has taken. So it waits while that

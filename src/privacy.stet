@@ -335,7 +335,7 @@ pub fn time_runs_out(
   proof_only(not look_alike(old_a, old_b, me) or look_alike_or_end(a, b, me))
 }
 
-// A wild bird can't cheat (rule 11). Its move depends only on its name, the round, what its own
+// A wild bird can't cheat (rule 10). Its move depends only on its name, the round, what its own
 // nests are worth, and its chart as seen from the entrance. Here even the entrances may be at
 // different spots.
 pub proof fn wild_bird_moves_alike(a: Game, b: Game, me: Seat, kind: Kind, number: Int) {

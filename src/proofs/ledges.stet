@@ -1,4 +1,4 @@
-// Proves that a listed route can be flown as it's written (NOTES.md, rule 14).
+// Proves that a listed route can be flown as it's written (NOTES.md, rule 12).
 part of ledges
 
 // Whether the cave has such a ledge, and any route that's given leads there through open passages.
