@@ -3,12 +3,9 @@ import tasks
 import server/scenarios { checkpoint, close, send_sigterm, wait, write_bytes, write_bytes_until }
 import ./dawns { listed_moves, listed_points }
 import ./narration { help }
-
-const greeting = "Clicks in the Cave. What is your name?\n"
-const wait_or_call = "Waiting for a rival. Type `call` for a wild one.\n"
-
-fn welcome() -> Text {
-  "{help()}A night has 4 rounds, and you have 60s for each turn.\n"
+import ./scenes/clients {
+  begin_night, ending_of, filler, gather, greeting, helps_held, join, join_all, read_to_end,
+  receive, rest_in_order, send, wait_or_call, welcome,
 }
 
 fn with_server(rounds: Int = 4, turn_time: Duration = 60s, seed: Int = 3, scenario: fn()) {
@@ -26,22 +23,6 @@ fn with_server(rounds: Int = 4, turn_time: Duration = 60s, seed: Int = 3, scenar
     ],
     scenario,
   )
-}
-
-// Sends text on the named connection, which stays open, and returns what arrives within a second.
-fn send(connection: Str, text: Str) -> Text {
-  write_bytes(connection, text, 1s).bytes().utf8_lossy()
-}
-
-fn receive(connection: Str) -> Text { send(connection, "") }
-
-fn join(name: Str) -> Text { send(name, "{name}\n") }
-
-// Begins a night for these players, and reads all that they've been sent.
-fn begin_night(names: [Str]) {
-  for name in names { _ = join(name) }
-  _ = send(names[0], "start\n")
-  for name in names[1..] { _ = receive(name) }
 }
 
 test "those who wait see who arrives and who leaves" with scenarios {
@@ -143,7 +124,7 @@ test "the fifth of seven who join at once begins a night, and the rest wait" wit
 test "players who all start and move at once get one night, and move in turn" with scenarios {
   with_server(() => {
     names = ["ann", "bo", "cy"]
-    for name in names { _ = join(name) }
+    join_all(names)
     replies = simulate(only: [], () => tasks.map(names, name => send(name, "start\nrest\n")))
     texts = List.filled_by(3, i => replies[i] + receive(names[i]))
     expect texts.all(text => text.count("Dusk.") == 1)
@@ -297,15 +278,18 @@ test "of two rivals, only the one in range can tell my click from a nest or a re
   })
 }
 
-// Strangers arrive and quit until `reader`, who is waiting too, has read this much news of them.
+fn strangers_come_and_go(count: Int) {
+  for _ in 0..count {
+    _ = read_to_end("stranger", "AStrangerPassing\nquit\n")
+    close("stranger")
+  }
+}
+
+// Strangers come and go until `reader`, who is waiting too, has read this much news of them.
 fn crowd_the_entrance(reader: Str, size: Size) -> Text {
   var news = ""
   while news.size < size {
-    for _ in 0..20 {
-      _ = write_bytes("stranger", "AStrangerPassing\nquit\n", 1ms)
-      close("stranger")
-    }
-
+    strangers_come_and_go(20)
     news.add(receive(reader))
   }
 
@@ -314,25 +298,12 @@ fn crowd_the_entrance(reader: Str, size: Size) -> Text {
 
 test "a player who has read nothing for a minute of a flood isn't given a seat" with scenarios {
   with_server(() => {
-    _ = join("ann")
-    _ = join("bo")
+    join_all(["ann", "bo"])
     _ = write_bytes("ann", "help\n".repeat(500), 0s)
     _ = crowd_the_entrance("bo", 65 << 10)
     wait(1m)
     expect send("bo", "start\n").ends_with("You need at least one rival.\n")
   })
-}
-
-// How many replies to `help` a connection holds.
-const helps_held = (64 << 10) / help().size
-
-// Lines whose replies fill a connection, with too little room left for a goodbye. With any more,
-// the server would wait before it had read what follows.
-fn filler() -> Text {
-  (room, hint) = (64 << 10, "That isn't a command. Type `help` for the list.\n")
-  var hints = 0
-  while (room - hints * hint.size) % help().size >= "Goodbye.\n".size { hints += 1 }
-  "sing\n".repeat(hints) + "help\n".repeat((room - hints * hint.size) / help().size)
 }
 
 test "the turn passes on when its player quits with replies still unread" with scenarios {
@@ -350,9 +321,7 @@ test "a player who will be told nothing more leaves, wherever the connection is 
   lines = each("", filler(), "help\n".repeat(helps_held + 2), "help\n".repeat(500))
   ending = each("", "he", "quit\n", "quit\nhe")
   with_server(() => {
-    _ = join("ann")
-    _ = join("bo")
-    _ = receive("ann")
+    gather(["ann", "bo"])
     _ = write_bytes("ann", lines + ending, 0s)
     is_quit_read = ending.starts_with("quit") and lines.count("help") <= helps_held
     news = crowd_the_entrance("bo", if is_quit_read { 0 } else { 130 << 10 })
@@ -365,9 +334,7 @@ test "a player who will be told nothing more leaves, wherever the connection is 
 test "a player who pauses, but is under 64 KB behind, stays and misses nothing" with scenarios {
   unread = each(0, helps_held, helps_held + 2, 150, 500)
   with_server(() => {
-    _ = join("ann")
-    _ = join("bo")
-    _ = receive("ann")
+    gather(["ann", "bo"])
     _ = write_bytes("ann", "help\n".repeat(unread), 0s)
     news = crowd_the_entrance("bo", 56 << 10)
     wait(45s)
@@ -410,11 +377,7 @@ fn at_the_entrance(step: AtTheEntrance) -> (Text, Text) {
       ("", news)
     }
     :strangers_come_and_go(crowding) => {
-      for _ in 0..crowding.count / 2 {
-        _ = read_to_end("stranger", "AStrangerPassing\nquit\n")
-        close("stranger")
-      }
-
+      strangers_come_and_go(crowding.count / 2)
       ("", visit_by("AStrangerPassing").repeat(crowding.count / 2))
     }
     :i_type(:help) => (send("Ann", "help\n"), help())
@@ -448,8 +411,7 @@ test "whatever others do at the entrance, I keep my place, and lose nothing but 
 ) with scenarios {
   set_time_limit(120s)
   with_server(() => {
-    for name in ["Ann", "Mal"] { _ = join(name) }
-    _ = receive("Ann")
+    gather(["Ann", "Mal"])
     var read = "", owed = ""
     for step in steps {
       (read_now, owed_now) = at_the_entrance(step)
@@ -480,7 +442,7 @@ test "whatever others do at the entrance, I keep my place, and lose nothing but 
 test "typing quit in place of a name doesn't begin a night for four who are waiting"
     with scenarios {
   with_server(() => {
-    for name in ["ann", "bo", "cy", "di"] { _ = join(name) }
+    join_all(["ann", "bo", "cy", "di"])
     _ = send("visitor", "quit\n")
     expect receive("di") == ""
   })
@@ -523,8 +485,7 @@ test "a minute's silence at the name prompt ends the connection" with scenarios 
 
 test "a player who reads nothing for a minute, with replies waiting, leaves" with scenarios {
   with_server(() => {
-    _ = join("ann")
-    _ = join("bo")
+    join_all(["ann", "bo"])
     _ = write_bytes("ann", "help\n".repeat(500), 0s)
     wait(58s)
     expect receive("bo") == ""
@@ -534,11 +495,6 @@ test "a player who reads nothing for a minute, with replies waiting, leaves" wit
 }
 
 const shutting_down = "The server is shutting down.\n"
-
-// Sends text, and returns all that arrives until the server closes the connection.
-fn read_to_end(connection: Str, text: Str = "") -> Text {
-  write_bytes_until(connection, text, 20s, _ => false).bytes().utf8_lossy()
-}
 
 test "a last move that's finished during a shutdown doesn't show the dawn to its mover alone"
     with scenarios {
@@ -580,15 +536,6 @@ fn end_turn(how: LastTurn) -> Text? {
   }
 
   none
-}
-
-// All that was read from the dawn on, or else the last line.
-fn ending_of(text: Str) -> Text {
-  if text.cut_text("Dawn.").1 is some(dawn) {
-    "Dawn.{dawn}"
-  } else {
-    "{text.lines().last() else ""}\n"
-  }
 }
 
 fn at<T>(time: MonotonicTime, act: fn() -> T) -> T {
@@ -655,17 +602,6 @@ test "a dawn that's waiting for me isn't lost to a line that's too long" with sc
     dawn = ending_of(read_to_end("Bo", "rest\n"))
     expect dawn.starts_with("Dawn.") and ending_of(read_to_end("Ann")) == dawn
   })
-}
-
-// These players rest, one after another, and none of them is refused. Returns the last reply.
-fn rest_in_order(names: [Str]) -> Text {
-  var reply = ""
-  for name in names {
-    reply = send(name, "rest\n")
-    expect reply.contains("You rest.") and not reply.contains("It isn't your turn.")
-  }
-
-  reply
 }
 
 test "the order of turns reverses each round" with scenarios {
@@ -838,7 +774,7 @@ test "a wild bird moves at once when a person quits or runs out of time" with sc
 test "of three who call at once, two get a wild bird, and all get one night" with scenarios {
   with_server(() => {
     names = ["Ann", "Bo", "Cy"]
-    for name in names { _ = join(name) }
+    join_all(names)
     replies = simulate(only: [], () => tasks.map(names, name => send(name, "call\n")))
     texts = List.filled_by(3, i => replies[i] + receive(names[i]))
     expect texts.all(text => text.count("Cy (C), Bold-1 (D), Bold-2 (E).\n") == 1)
@@ -896,7 +832,7 @@ test "a night with wild birds repeats, and reads the same if people type their m
     expect shy.size == 24 and shy.has("soft") and not shy.has("loud")
     expect read_to_end("second", typed) == first
 
-    for name in ["Ann", "Bo", "Cy"] { _ = join(name) }
+    join_all(["Ann", "Bo", "Cy"])
     var to_ann = send("Ann", "start\n")
     for round in 0..24 {
       turns: List<(Text, Text)> = [("Ann", "rest"), ("Bo", bold[round]), ("Cy", shy[round])]
@@ -1058,8 +994,7 @@ test "ledges has no route to a ledge that I've only overheard" with scenarios {
 
 test "asking for ledges once a second buys no time" with scenarios {
   with_server(rounds: 24, turn_time: 10s, seed: 7, () => {
-    for name in ["Ann", "Bo"] { _ = join(name) }
-    _ = receive("Ann")
+    gather(["Ann", "Bo"])
     (dusk, timed_out) = (checkpoint(), "You ran out of time, so you rest.\n")
     var read = send("Ann", "start\n")
     for _ in 0..11 {
