@@ -4,11 +4,11 @@ import server/scenarios { checkpoint, close, send_sigterm, wait, write_bytes, wr
 import ./dawns { listed_moves, listed_points }
 import ./narration { help }
 import ./scenes/clients {
-  begin_night, ending_of, filler, gather, greeting, helps_held, join, join_all, read_to_end,
-  receive, rest_in_order, send, wait_or_call, welcome,
+  begin_night, ending_of, filler, gather, helps_held, join, join_all, read_to_end, receive,
+  rest_in_order, send, wait_or_call,
 }
 
-fn with_server(rounds: Int = 4, turn_time: Duration = 60s, seed: Int = 3, scenario: fn()) {
+pub fn with_server(rounds: Int = 4, turn_time: Duration = 60s, seed: Int = 3, scenario: fn()) {
   scenarios.run(
     main,
     settings: [
@@ -25,52 +25,6 @@ fn with_server(rounds: Int = 4, turn_time: Duration = 60s, seed: Int = 3, scenar
   )
 }
 
-test "those who wait see who arrives and who leaves" with scenarios {
-  with_server(() => {
-    expect receive("ann") == greeting
-    expect send("ann", " ann\r\n")
-      == "{welcome()}ann arrives. At the entrance: ann.\n{wait_or_call}"
-    wait(5m)
-    _ = join("bo")
-    expect receive("ann").starts_with("bo arrives. At the entrance: ann, bo.\n")
-    close("bo")
-    expect receive("ann").starts_with("bo leaves. At the entrance: ann.\n")
-  })
-}
-
-test "a name that's taken is asked for again" with scenarios {
-  with_server(() => {
-    _ = join("ann")
-    expect join("ANN") == "{greeting}That name is taken. What is your name?\n"
-    expect send("ANN", "bo\n").starts_with("{welcome()}bo arrives.")
-  })
-}
-
-test "a player can't be called Nobody" with scenarios {
-  with_server(() => {
-    _ = join("ann")
-    expect join("NOBODY") == "{greeting}That name is taken. What is your name?\n"
-    expect receive("ann") == ""
-    expect send("NOBODY", "Nobody2\n").contains("Nobody2 arrives. At the entrance: ann, Nobody2.\n")
-  })
-}
-
-test "a line that isn't a name closes the connection" with scenarios {
-  with_server(() => {
-    reply = write_bytes("a", "ann wins\nann\n", 1s)
-    expect reply.bytes() == "{greeting}A name is 1 to 16 plain letters or digits. Goodbye.\n"
-    expect reply.is_closed()
-  })
-}
-
-test "only one of several who ask for a name at once gets it" with scenarios {
-  with_server(() => {
-    replies = simulate(only: [], () => tasks.map_index(3, i => send("client-{i}", "ann\n")))
-    expect replies.count(reply => reply.contains("ann arrives")) == 1
-    expect replies.count(reply => reply.contains("That name is taken")) == 2
-  })
-}
-
 test "a shutdown tells the players, and doesn't wait for them" with scenarios {
   with_server(() => {
     _ = join("ann")
@@ -80,20 +34,6 @@ test "a shutdown tells the players, and doesn't wait for them" with scenarios {
     elapsed_ms = checkpoint().at - since.at
     expect elapsed_ms < 1000
     expect receive("ann") == "The server is shutting down.\n"
-  })
-}
-
-test "a night needs two players, and mistakes don't end a connection" with scenarios {
-  with_server(() => {
-    _ = join("ann")
-    expect send("ann", "start\n") == "You need at least one rival.\n"
-    expect send("ann", "loud\nchart\n") == "The night hasn't begun yet.\n".repeat(2)
-    expect send("ann", "\nsing\n") == "That isn't a command. Type `help` for the list.\n"
-    expect send("ann", "help\n") == help()
-    _ = join("bo")
-    expect send("bo", "start\nstart\n")
-      .ends_with("Waiting for ann.\nThe night has already begun.\n")
-    expect send("bo", "chart\n") == "  @\n"
   })
 }
 
@@ -109,27 +49,6 @@ test "a night is played until dawn, and then the connections close" with scenari
     reply = write_bytes("ann", "rest\nrest\n", 1s)
     expect reply.bytes().ends_with("bo (B): 2\nann (A): 0\nbo wins!\n") and reply.is_closed()
     expect write_bytes("bo", "", 1s).bytes().ends_with("bo wins!\n")
-  })
-}
-
-test "the fifth of seven who join at once begins a night, and the rest wait" with scenarios {
-  with_server(() => {
-    replies = simulate(only: [], () => tasks.map_index(7, i => join("bird{i}")))
-    texts = List.filled_by(7, i => replies[i] + receive("bird{i}"))
-    expect texts.count(text => text.contains("Dusk.")) == 5
-    expect texts.count(text => text.contains("Your turn")) == 1
-  })
-}
-
-test "players who all start and move at once get one night, and move in turn" with scenarios {
-  with_server(() => {
-    names = ["ann", "bo", "cy"]
-    join_all(names)
-    replies = simulate(only: [], () => tasks.map(names, name => send(name, "start\nrest\n")))
-    texts = List.filled_by(3, i => replies[i] + receive(names[i]))
-    expect texts.all(text => text.count("Dusk.") == 1)
-    rested = texts.map(text => text.contains("You rest."))
-    expect rested is [true, false, false] | [true, true, _]
   })
 }
 
@@ -152,14 +71,6 @@ test "the turn passes on when its player quits or is cut off" with scenarios {
     expect receive("cy") == "ann has left the cave.\nRound 1 of 4. Waiting for bo.\n"
     close("bo")
     expect receive("cy") == "bo has left the cave.\nRound 1 of 4. Your turn, with a score of 0.\n"
-  })
-}
-
-test "a line that's too long closes the connection" with scenarios {
-  with_server(() => {
-    _ = join("ann")
-    reply = write_bytes("ann", "fly {"e".repeat(300)}\n", 1s)
-    expect reply.bytes() == "That line is too long. Goodbye.\n" and reply.is_closed()
   })
 }
 
@@ -439,50 +350,6 @@ test "whatever others do at the entrance, I keep my place, and lose nothing but 
   })
 }
 
-test "typing quit in place of a name doesn't begin a night for four who are waiting"
-    with scenarios {
-  with_server(() => {
-    join_all(["ann", "bo", "cy", "di"])
-    _ = send("visitor", "quit\n")
-    expect receive("di") == ""
-  })
-}
-
-test "chart, help and quit work at any time, and rivals learn only of a player's leaving"
-    with scenarios {
-  // What I've typed so far, what my chart then shows, and what Ann reads if I quit.
-  (no_chart, gone) = ("The night hasn't begun yet.\n", "bo has left the cave.\n")
-  (typed, chart, leaving) = each(
-    ("", no_chart, ""),
-    ("ann\n", no_chart, ""),
-    ("bo\n", no_chart, "bo leaves. At the entrance: ann.\n{wait_or_call}"),
-    ("bo\nstart\n", "  @\n", gone),
-  )
-  (line, answer) =
-    each(("chart\n", Text(chart)), ("help\n", help()), ("quit\n", Text("Goodbye.\n")))
-  spelling = each(Text(line), " {line.upper_ascii()}")
-  with_server(() => {
-    _ = join("ann")
-    is_asked_name = send("me", typed).ends_with("What is your name?\n")
-    _ = receive("ann")
-    (reply, is_quit) = (write_bytes("me", spelling, 1s), line == "quit\n")
-    prompt = if is_asked_name and not is_quit { "What is your name?\n" } else { "" }
-    expect reply.bytes() == answer + prompt and reply.is_closed() == is_quit
-    expect receive("ann") == if is_quit { leaving } else { "" }
-  })
-}
-
-test "a minute's silence at the name prompt ends the connection" with scenarios {
-  with_server(() => {
-    expect receive("ann") == greeting
-    wait(58s)
-    expect not write_bytes("ann", "", 1s).is_closed()
-    wait(2s)
-    reply = write_bytes("ann", "", 1s)
-    expect reply.bytes() == "You were silent for too long. Goodbye.\n" and reply.is_closed()
-  })
-}
-
 test "a player who reads nothing for a minute, with replies waiting, leaves" with scenarios {
   with_server(() => {
     join_all(["ann", "bo"])
@@ -682,53 +549,6 @@ test "each of two turns in a row has the full time, and is a miss of its own" wi
   })
 }
 
-test "someone who is alone can call a wild bird, and shoo it" with scenarios {
-  with_server(() => {
-    expect join("Ann").ends_with("Ann arrives. At the entrance: Ann.\n{wait_or_call}")
-    expect send("Ann", "shoo\n") == "There's no wild bird here.\n"
-    expect send("Ann", "call owl\ncall bold shy\n") == "Type `call bold` or `call shy`.\n".repeat(2)
-    expect send("Ann", "CALL\n").lines() == [
-      "Bold-1 arrives. At the entrance: Ann, Bold-1.",
-      "Type `start` to begin, or wait for more birds.",
-    ]
-    expect send("Ann", "shoo\n") == "Bold-1 leaves. At the entrance: Ann.\n{wait_or_call}"
-    expect send("Ann", "start\n") == "You need at least one rival.\n"
-  })
-}
-
-test "wild birds take the lowest free number and the next seat, until dusk" with scenarios {
-  with_server(() => {
-    _ = join("Ann")
-    expect send("Ann", "call shy\ncall bold\ncall shy\nshoo\n")
-      .contains("Shy-2 leaves. At the entrance: Ann, Shy-1, Bold-1.\n")
-    _ = join("Bo")
-    _ = receive("Ann")
-    dusk = """
-      Shy-2 arrives. At the entrance: Ann, Shy-1, Bold-1, Bo, Shy-2.
-      Dusk. You're at the entrance, in the dark. The flock: Ann (A), Shy-1 (B), Bold-1 (C), Bo (D), Shy-2 (E).
-      """
-    expect send("Bo", "call shy\n") == "{dusk}\nRound 1 of 4. Waiting for Ann.\n"
-    expect receive("Ann") == "{dusk}\nRound 1 of 4. Your turn, with a score of 0.\n"
-    expect send("Ann", "call\nshoo\n") == "The night has already begun.\n".repeat(2)
-    expect receive("Bo") == "" and send("Ann", "rest\n").starts_with("You rest.")
-  })
-}
-
-test "wild birds leave the entrance with the last person" with scenarios {
-  with_server(() => {
-    _ = send("Ann", "Ann\ncall\nquit\n")
-    expect join("Bo").ends_with("Bo arrives. At the entrance: Bo.\n{wait_or_call}")
-  })
-}
-
-test "a person can be called call or shoo, but not Bold-1" with scenarios {
-  with_server(() => {
-    expect join("Bold-1") == "{greeting}A name is 1 to 16 plain letters or digits. Goodbye.\n"
-    _ = join("shoo")
-    expect join("call").contains("call arrives. At the entrance: shoo, call.\n")
-  })
-}
-
 test "a wild bird in the first seat moves at dusk" with scenarios {
   with_server(rounds: 24, () => {
     _ = send("Ann", "Ann\ncall\n")
@@ -768,18 +588,6 @@ test "a wild bird moves at once when a person quits or runs out of time" with sc
         "Round 3 of 6. Your turn, with a score of 0.",
       ]
     expect read_to_end("Bo") == "You've missed 3 turns in a row. Goodbye.\n"
-  })
-}
-
-test "of three who call at once, two get a wild bird, and all get one night" with scenarios {
-  with_server(() => {
-    names = ["Ann", "Bo", "Cy"]
-    join_all(names)
-    replies = simulate(only: [], () => tasks.map(names, name => send(name, "call\n")))
-    texts = List.filled_by(3, i => replies[i] + receive(names[i]))
-    expect texts.all(text => text.count("Cy (C), Bold-1 (D), Bold-2 (E).\n") == 1)
-    expect texts.count(text => text.contains("The night has already begun.")) == 1
-    expect join("Di").contains("Di arrives. At the entrance: Di.\n")
   })
 }
 
