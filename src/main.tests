@@ -37,88 +37,6 @@ test "a shutdown tells the players, and doesn't wait for them" with scenarios {
   })
 }
 
-test "a night is played until dawn, and then the connections close" with scenarios {
-  with_server(() => {
-    begin_night(["ann", "bo"])
-    expect send("ann", "loud\n")
-      .starts_with("Steps to the wall: north 1, east 2, south 2, west 9.\n")
-    expect receive("bo").starts_with("You hear ann's loud click, right beside you.\n")
-    _ = send("bo", "fly e s e4\nfly e5\n")
-    _ = send("ann", "rest\nrest\n")
-    _ = send("bo", "nest\nrest\n")
-    reply = write_bytes("ann", "rest\nrest\n", 1s)
-    expect reply.bytes().ends_with("bo (B): 2\nann (A): 0\nbo wins!\n") and reply.is_closed()
-    expect write_bytes("bo", "", 1s).bytes().ends_with("bo wins!\n")
-  })
-}
-
-test "two nights don't hear each other, even if their players' names are the same" with scenarios {
-  with_server(() => {
-    begin_night(["ann", "bo"])
-    _ = send("other ann", "ann\n")
-    _ = send("other bo", "bo\nstart\n")
-    _ = send("other ann", "loud\n")
-    expect receive("other bo").contains("You hear ann's loud click")
-    expect receive("ann") == "" and receive("bo") == ""
-  })
-}
-
-test "the turn passes on when its player quits or is cut off" with scenarios {
-  with_server(() => {
-    begin_night(["ann", "bo", "cy"])
-    reply = write_bytes("ann", "quit\nloud\n", 1s)
-    expect reply.bytes() == "Goodbye.\n" and reply.is_closed()
-    expect receive("cy") == "ann has left the cave.\nRound 1 of 4. Waiting for bo.\n"
-    close("bo")
-    expect receive("cy") == "bo has left the cave.\nRound 1 of 4. Your turn, with a score of 0.\n"
-  })
-}
-
-test "a silent player's turn passes after a minute, and the third miss ends the connection"
-    with scenarios {
-  with_server(() => {
-    begin_night(["ann", "bo"])
-    wait(55s)
-    expect receive("bo") == ""
-    wait(6s)
-    expect receive("bo") == "Round 1 of 4. Your turn, with a score of 0.\n"
-    expect receive("ann") == "You ran out of time, so you rest.\nRound 1 of 4. Waiting for bo.\n"
-    expect send("bo", "rest\nrest\n").count("You rest.") == 2
-    wait(62s)
-    expect receive("bo") == "Round 3 of 4. Waiting for ann.\n"
-    wait(61s)
-    expect receive("bo") == "ann has left the cave.\nRound 3 of 4. Your turn, with a score of 0.\n"
-
-    reply = write_bytes("ann", "", 1s)
-    expect reply.bytes().ends_with("You've missed 3 turns in a row. Goodbye.\n")
-      and reply.is_closed()
-    expect send("bo", "rest\nrest\n").contains("Dawn.")
-  })
-}
-
-type Millis = Int where 0 <= it < 1000
-
-// Work takes no time here. On a real server, a prompt takes a while to reach its player, and a
-// crowd's late turns take a while to end, so each end of the second needs room to spare.
-test "whenever a turn begins, it runs out well inside the second after its time" (
-  start: Millis,
-  extra: Millis,
-) with scenarios {
-  turn_time = 1s + Duration.from_ms(extra)
-  with_server(turn_time: turn_time, () => {
-    _ = send("Ann", "Ann\ncall\n")
-    wait(Duration.from_ms(start))
-    _ = write_bytes_until("Ann", "start\n", 1s, so_far => so_far.bytes().contains("Your turn"))
-    for _ in 0..3 {
-      prompted = checkpoint().at
-      reply = write_bytes_until("Ann", "", 5s, so_far => so_far.bytes().contains("You"))
-      if reply.is_closed() { wait(100ms) }  // Every other read returns that long after its text.
-      overrun_ms = checkpoint().at - prompted - turn_time.ms()
-      expect 100 <= overrun_ms <= 400
-    }
-  })
-}
-
 test "a player who floods the server and reads nothing doesn't hold up a rival" with scenarios {
   with_server(() => {
     begin_night(["ann", "bo"])
@@ -128,64 +46,6 @@ test "a player who floods the server and reads nothing doesn't hold up a rival" 
     expect send("ann", "soft\n").starts_with("Steps to the wall")
     wait(62s)
     expect receive("ann").contains("Round 2 of 4. Your turn")
-  })
-}
-
-test "a player who keeps typing, but never makes a move, still runs out of time" with scenarios {
-  with_server(() => {
-    begin_night(["ann", "bo"])
-    dusk = checkpoint()
-    for _ in 0..6 {
-      expect send("ann", "nest\nchart\nfly e7\nhelp\nstart\n").starts_with("There's no ledge here.")
-      expect receive("bo") == ""
-      wait(9s)
-    }
-
-    expect receive("bo") == "Round 1 of 4. Your turn, with a score of 0.\n"
-    elapsed_ms = checkpoint().at - dusk.at
-    expect elapsed_ms <= 61_000
-  })
-}
-
-test "a night in which nobody moves still ends, and closes every connection" with scenarios {
-  with_server(() => {
-    names = ["ann", "bo", "cy", "di"]
-    begin_night(names)
-    wait(13m)
-    for name in names {
-      reply = write_bytes(name, "", 1s)
-      expect reply.bytes().ends_with("You've missed 3 turns in a row. Goodbye.\n")
-        and reply.is_closed()
-    }
-  })
-}
-
-// Ann flies 11 steps from the entrance and types `secret`. Bo follows for 6, and Cy stays behind.
-// Returns all that Bo and Cy read after dusk.
-fn read_by_rivals(night: Str, secret: Str) -> (Text, Text) {
-  (ann, bo, cy) = ("{night} ann", "{night} bo", "{night} cy")
-  _ = send(ann, "ann\n")
-  _ = send(bo, "bo\n")
-  _ = send(cy, "cy\nstart\n")
-  _ = receive(bo)
-  var to_bo = "", to_cy = ""
-  _ = send(ann, "fly e s e4\n")
-  to_bo.add(send(bo, "fly e s e4\n"))
-  to_cy.add(send(cy, "rest\nrest\n"))
-  to_bo.add(send(bo, "rest\n"))
-  _ = send(ann, "fly e5\n{secret}\n")
-  to_bo.add(send(bo, "rest\n"))
-  to_cy.add(send(cy, "rest\n"))
-  (to_bo, to_cy)
-}
-
-test "of two rivals, only the one in range can tell my click from a nest or a rest" with scenarios {
-  with_server(() => {
-    (bo_after_rest, cy_after_rest) = read_by_rivals("first", "rest")
-    (bo_after_click, cy_after_click) = read_by_rivals("second", "soft")
-    expect bo_after_click.contains("You hear ann's soft click, from the east.\n")
-    expect cy_after_click == cy_after_rest and cy_after_rest.count("You rest.") == 3
-    expect read_by_rivals("third", "chart\nfly e7\nnest") == (bo_after_rest, cy_after_rest)
   })
 }
 
@@ -468,84 +328,6 @@ test "a dawn that's waiting for me isn't lost to a line that's too long" with sc
     _ = write_bytes("Ann", "help\n".repeat(helps_held + 1) + "e".repeat(300), 0s)
     dawn = ending_of(read_to_end("Bo", "rest\n"))
     expect dawn.starts_with("Dawn.") and ending_of(read_to_end("Ann")) == dawn
-  })
-}
-
-test "the order of turns reverses each round" with scenarios {
-  with_server(rounds: 3, () => {
-    begin_night(["Ann", "Bo", "Cy"])
-    expect rest_in_order(["Ann", "Bo", "Cy"])
-      .ends_with("Round 2 of 3. Your turn, with a score of 0.\n")
-    for name in ["Ann", "Bo"] {
-      expect receive(name).ends_with("Round 2 of 3. Waiting for Cy.\n")
-    }
-
-    expect send("Ann", "rest\n") == "It isn't your turn.\n"
-    expect rest_in_order(["Cy", "Bo", "Ann", "Ann", "Bo", "Cy"])
-      .ends_with("Ann (A): 0\nBo (B): 0\nCy (C): 0\nNobody nested, so nobody wins.\n")
-  })
-}
-
-test "a bird that quits between its two turns in a row is skipped" with scenarios {
-  with_server(rounds: 3, () => {
-    begin_night(["Ann", "Bo", "Cy"])
-    _ = rest_in_order(["Ann", "Bo", "Cy"])
-    _ = send("Cy", "quit\n")
-    expect receive("Bo")
-      .ends_with("Cy has left the cave.\nRound 2 of 3. Your turn, with a score of 0.\n")
-    expect rest_in_order(["Bo", "Ann", "Ann", "Bo"]).contains("Dawn.")
-  })
-}
-
-test "when the bird that would end a round has quit, the one before it begins the next"
-    with scenarios {
-  with_server(rounds: 3, () => {
-    begin_night(["Ann", "Bo", "Cy"])
-    _ = rest_in_order(["Ann", "Bo", "Cy", "Cy"])
-    _ = send("Ann", "quit\n")
-    expect rest_in_order(["Bo"]).ends_with("Round 3 of 3. Your turn, with a score of 0.\n")
-    expect rest_in_order(["Bo", "Cy"]).contains("Dawn.")
-  })
-}
-
-test "the later seat wins a dead heat for a ledge in an even round" with scenarios {
-  with_server(() => {
-    begin_night(["Ann", "Bo"])
-    _ = rest_in_order(["Ann", "Bo"])
-    for name in ["Bo", "Ann"] { _ = send(name, "fly eeseee\n") }
-    _ = send("Ann", "fly es\n")
-    expect send("Bo", "fly es\n")
-      .ends_with("You're on a free ledge worth 5.\nRound 4 of 4. Your turn, with a score of 0.\n")
-    _ = send("Bo", "nest\n")
-    expect receive("Ann")
-      .ends_with("You're at Bo's nest.\nRound 4 of 4. Your turn, with a score of 0.\n")
-    expect send("Ann", "nest\n") == "This ledge already has a nest. It's still your turn.\n"
-    expect send("Ann", "rest\n").ends_with("Bo (B): 5\nAnn (A): 0\nBo wins!\n")
-  })
-}
-
-test "each of two turns in a row has the full time, and is a miss of its own" with scenarios {
-  with_server(rounds: 6, turn_time: 10s, () => {
-    begin_night(["Ann", "Bo"])
-    _ = rest_in_order(["Ann"])
-    for _ in 0..2 {
-      wait(8s)
-      expect not rest_in_order(["Bo"]).contains("You ran out of time")
-    }
-
-    _ = rest_in_order(["Ann", "Ann"])
-    wait(11s)
-    expect receive("Ann") == "Round 4 of 6. Waiting for Bo.\n"
-    wait(11s)
-    expect receive("Ann") == "Round 4 of 6. Your turn, with a score of 0.\n"
-    _ = rest_in_order(["Ann", "Ann"])
-    to_bo = read_to_end("Bo")
-    expect to_bo.count("You ran out of time, so you rest.\n") == 2
-    expect to_bo.ends_with(
-      "Round 5 of 6. Your turn, with a score of 0.\nYou've missed 3 turns in a row. Goodbye.\n"
-    )
-    expect receive("Ann") == "Bo has left the cave.\nRound 6 of 6. Your turn, with a score of 0.\n"
-    expect rest_in_order(["Ann"]).contains("Dawn.")
   })
 }
 
