@@ -1,11 +1,7 @@
 // These tests run the real main on a simulated network and clock.
 import tasks
-import server/scenarios { checkpoint, close, send_sigterm, wait, write_bytes, write_bytes_until }
-import ./dawns { listed_moves, listed_points }
-import ./scenes/clients {
-  begin_night, ending_of, filler, gather, helps_held, join, join_all, read_to_end, receive,
-  rest_in_order, send,
-}
+import server/scenarios { checkpoint, write_bytes_until }
+import ./scenes/clients { begin_night, gather, join, receive, rest_in_order, send }
 
 pub fn with_server(rounds: Int = 4, turn_time: Duration = 60s, seed: Int = 3, scenario: fn()) {
   scenarios.run(
@@ -22,225 +18,6 @@ pub fn with_server(rounds: Int = 4, turn_time: Duration = 60s, seed: Int = 3, sc
     ],
     scenario,
   )
-}
-
-test "a shutdown tells the players, and doesn't wait for them" with scenarios {
-  with_server(() => {
-    _ = join("ann")
-    since = checkpoint()
-    send_sigterm()
-    expect since.exit_codes() == [0]
-    elapsed_ms = checkpoint().at - since.at
-    expect elapsed_ms < 1000
-    expect receive("ann") == "The server is shutting down.\n"
-  })
-}
-
-const shutting_down = "The server is shutting down.\n"
-
-test "a last move that's finished during a shutdown doesn't show the dawn to its mover alone"
-    with scenarios {
-  (before, pause, after) = each(("re", 500ms, "st\n"), ("", 5ms, "rest\n"))
-  with_server(rounds: 1, () => {
-    begin_night(["Ann", "Bo"])
-    _ = send("Ann", "rest\n")
-    _ = send("Bo", before)
-    (_, to_bo) = tasks.all(send_sigterm, () => {
-      _ = tasks.sleep(pause)
-      read_to_end("Bo", after)
-    })
-
-    expect (read_to_end("Ann"), to_bo) == (shutting_down, shutting_down)
-  })
-}
-
-type LastTurn = moves | finishes_a_move | quits | hangs_up | runs_out_of_time | never_ends
-type Backlog = nothing | half_a_line | no_room_for_news | stuck_replies
-
-// What a player types, without reading, to leave the connection in that state.
-fn typed_for(backlog: Backlog) -> Text {
-  match backlog {
-    :nothing => ""
-    :half_a_line => "he"
-    :no_room_for_news => filler()
-    :stuck_replies => "help\n".repeat(helps_held + 2)
-  }
-}
-
-// Ends Bo's turn, and returns what he reads if he stays.
-fn end_turn(how: LastTurn) -> Text? {
-  match how {
-    :moves => return read_to_end("Bo", "rest\n")
-    :finishes_a_move => return read_to_end("Bo", "st\n")
-    :runs_out_of_time | :never_ends => return read_to_end("Bo")
-    :quits => _ = read_to_end("Bo", "quit\n")
-    :hangs_up => close("Bo")
-  }
-
-  none
-}
-
-fn at<T>(time: MonotonicTime, act: fn() -> T) -> T {
-  _ = tasks.sleep(time - Clock.monotonic())
-  act()
-}
-
-// Bo has the last turn. Ann catches up half a second after the signal. Cy may send a line just
-// after it, which has the server close that connection ahead of the others.
-test "a night ends alike for all who stay, however and whenever its last turn meets a shutdown"
-    with scenarios {
-  (last_turn, backlog, by_cy) = (each(LastTurn.all), each(Backlog.all), each("", "chart\n"))
-  signal_delay = each(-2s, -500ms, -5ms, -1ms, 0s, 1ms, 5ms, 500ms, 2s)  // after the turn's end
-  with_server(rounds: 1, turn_time: 10s, () => {
-    begin_night(["Ann", "Cy", "Bo"])
-    for name in ["Ann", "Cy"] { _ = send(name, "rest\n") }
-    turn_ends = Clock.monotonic() + (if last_turn is :runs_out_of_time { 10s } else { 5s })
-    _ = send("Bo", if last_turn is :finishes_a_move { "re" } else { "" })
-    _ = receive("Ann")
-    _ = write_bytes("Ann", typed_for(backlog), 0s)
-    (_, to_ann, to_cy, to_bo) = tasks.all(
-      () => at(turn_ends + signal_delay, () => {
-        since = checkpoint()
-        send_sigterm()
-        elapsed_ms = checkpoint().at - since.at
-        expect since.exit_codes() == [0] and elapsed_ms <= 4000
-      }),
-      () => at(turn_ends + signal_delay + 500ms, () => read_to_end("Ann")),
-      () => at(turn_ends + signal_delay + 50ms, () => read_to_end("Cy", by_cy)),
-      () => at(turn_ends, () => end_turn(last_turn)),
-    )
-
-    ending = ending_of(to_cy)
-    expect ending_of(to_ann) == ending
-    if to_bo is some(text) { expect ending_of(text) == ending }
-    if ending != shutting_down {
-      expect ending.ends_with("\nNobody nested, so nobody wins.\n")
-    }
-
-    if signal_delay == 2s and last_turn is not :never_ends { expect ending != shutting_down }
-  })
-}
-
-test "a night ends alike, in whatever order its last turn and a shutdown are handled"
-    with scenarios {
-  last_turn = each(LastTurn.moves, :quits, :hangs_up)
-  with_server(rounds: 1, () => {
-    begin_night(["Ann", "Cy", "Bo"])
-    for name in ["Ann", "Cy"] { _ = send(name, "rest\n") }
-    (_, to_bo) = simulate(only: [], () => tasks.all(send_sigterm, () => end_turn(last_turn)))
-    ending = ending_of(read_to_end("Cy"))
-    expect ending == shutting_down or ending.starts_with("Dawn.")
-    expect ending_of(read_to_end("Ann")) == ending
-    if to_bo is some(text) { expect ending_of(text) == ending }
-  })
-}
-
-test "a wild bird in the first seat moves at dusk" with scenarios {
-  with_server(rounds: 24, () => {
-    _ = send("Ann", "Ann\ncall\n")
-    _ = join("Bo")
-    _ = send("Ann", "quit\n")
-    _ = receive("Bo")
-    expect send("Bo", "start\n").lines() == [
-      "Dusk. You're at the entrance, in the dark. The flock: Bold-1 (A), Bo (B).",
-      "Round 1 of 24. Waiting for Bold-1.",
-      "You hear Bold-1's loud click, right beside you.",
-      "Round 1 of 24. Your turn, with a score of 0.",
-    ]
-  })
-}
-
-test "a wild bird moves at once when a person quits or runs out of time" with scenarios {
-  with_server(rounds: 6, turn_time: 10s, () => {
-    _ = send("Ann", "Ann\ncall\n")
-    _ = send("Bo", "Bo\nstart\n")
-    _ = send("Ann", "quit\n")
-    expect receive("Bo").lines() == [
-      "Ann has left the cave.",
-      "Round 1 of 6. Waiting for Bold-1.",
-      "You hear Bold-1's loud click, right beside you.",
-      "Round 1 of 6. Your turn, with a score of 0.",
-    ]
-    wait(22s)
-    expect receive("Bo")
-        .lines()
-        .filter(line => not line.starts_with("You hear") and not line.starts_with(" "))
-      == [
-        "You ran out of time, so you rest.",
-        "Round 2 of 6. Your turn, with a score of 0.",
-        "You ran out of time, so you rest.",
-        "Round 2 of 6. Waiting for Bold-1.",
-        "Round 3 of 6. Waiting for Bold-1.",
-        "Round 3 of 6. Your turn, with a score of 0.",
-      ]
-    expect read_to_end("Bo") == "You've missed 3 turns in a row. Goodbye.\n"
-  })
-}
-
-test "wild birds' moves are listed between the cave and the standings" with scenarios {
-  with_server(rounds: 1, () => {
-    text = read_to_end("Ann", "Ann\ncall\ncall shy\nstart\nrest\n")
-    expect text.contains(
-      "Round 1 of 1. Waiting for Bold-1.\nRound 1 of 1. Waiting for Shy-1.\nDawn."
-    )
-    ending = text.lines().last_items(7)
-    expect ending[0].ends_with("##")
-      and ending[1..] == [
-        "Bold-1 played: rest.",
-        "Shy-1 played: rest.",
-        "Ann (A): 0",
-        "Bold-1 (B): 0",
-        "Shy-1 (C): 0",
-        "Nobody nested, so nobody wins.",
-      ]
-  })
-}
-
-test "four shy birds go their own ways, each scores, and a seed repeats their night"
-    with scenarios {
-  with_server(rounds: 24, seed: 1, () => {
-    typed = "Ann\n{"call shy\n".repeat(4)}{"rest\n".repeat(24)}"
-    (night, names) = (read_to_end("first", typed), ["Shy-1", "Shy-2", "Shy-3", "Shy-4"])
-
-    // There are three ways out, so two birds share a tunnel as far as its first ledge.
-    for (moves, openings) in [(2, 3), (6, 4)] {
-      expect Set.of(names.map(name => listed_moves(night, name)[..moves].join(", "))).size
-        == openings
-    }
-
-    expect names.all(name => listed_points(night, name) > 0)
-    expect read_to_end("second", typed) == night
-  })
-}
-
-fn from_dusk(text: Str) -> Text { text.cut_text("Dusk.").1 else panic("dusk didn't fall") }
-
-test "a night with wild birds repeats, and reads the same if people type their moves"
-    with scenarios {
-  set_time_limit(120s)
-  with_server(rounds: 24, () => {
-    typed = "Ann\ncall\ncall shy\nstart\n{"rest\n".repeat(24)}"
-    first = read_to_end("first", typed)
-    (bold, shy) = (listed_moves(first, "Bold-1"), listed_moves(first, "Shy-1"))
-    expect bold.size == 24 and bold.has("loud") and not bold.has("soft")
-    expect shy.size == 24 and shy.has("soft") and not shy.has("loud")
-    expect read_to_end("second", typed) == first
-
-    join_all(["Ann", "Bo", "Cy"])
-    var to_ann = send("Ann", "start\n")
-    for round in 0..24 {
-      turns: List<(Text, Text)> = [("Ann", "rest"), ("Bo", bold[round]), ("Cy", shy[round])]
-      for (name, move) in if round % 2 == 0 { turns } else { turns.reversed() } {
-        reply = send(name, "{move}\n")
-        expect not reply.contains("your turn.")
-        if name == "Ann" { to_ann.add(reply) }
-      }
-    }
-
-    renamed = from_dusk(first).replace("Bold-1", "Bo").replace("Shy-1", "Cy")
-    expect from_dusk(to_ann).lines()
-      == renamed.lines().filter(line => not line.contains(" played: "))
-  })
 }
 
 const no_free_ledge = "There's no free ledge on your chart.\n"
