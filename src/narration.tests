@@ -6,12 +6,14 @@ test "a sound from opposite sides, or from three, names each one" {
     == "You hear bo's loud click, from the north and east and south."
 }
 
-expect help().contains(
-  "\nThe order of turns reverses each round.\n"
-    + "`ledges` lists the free ledges on your chart, with a route to each. It costs no turn.\n"
-    + "It goes by your chart alone, so a rival may already have nested on one.\n"
-    + "At any time"
-)
+test "the help warns that a listed ledge may be taken" {
+  expect help().contains(
+    "\nThe order of turns reverses each round.\n"
+      + "`ledges` lists the free ledges on your chart, with a route to each. It costs no turn.\n"
+      + "It goes by your chart alone, so a rival may already have nested on one.\n"
+      + "At any time"
+  )
+}
 
 expect help().contains(
   "begins: start.\nAt the entrance, `call bold` or `call shy` adds a wild rival. `shoo` removes one.\n"

@@ -5,7 +5,6 @@ import /src/main { with_server }
 import ./clients { begin_night, gather, join, receive, rest_in_order, send }
 
 const no_free_ledge = "There's no free ledge on your chart.\n"
-const ledges_warning = "It goes by your chart alone, so a rival may already have nested on one.\n"
 
 const ledges_after_loud = """
   Worth ? (6 west, 1 north), 7 steps: fly wwwwww, fly n.
@@ -44,8 +43,7 @@ test "ledges can be a name, has nothing to list before a bird has looked, and co
   with_server(rounds: 24, seed: 7, () => {
     expect join("ledges").contains("ledges arrives. At the entrance: ledges.\n")
     expect send("ledges", "quit\n") == "Goodbye.\n"
-    expect join("Ann")
-      .contains("with a route to each. It costs no turn.\n{ledges_warning}At any time")
+    _ = join("Ann")
     expect send("Ann", "ledges\n") == "The night hasn't begun yet.\n"
     _ = send("Bo", "Bo\nstart\n")
     _ = receive("Ann")
@@ -129,8 +127,7 @@ test "ledges doesn't give away a rival's nest that I haven't found" with scenari
   })
 }
 
-test "the help warns that a listed ledge may be taken, and it's listed until I find the nest"
-    with scenarios {
+test "a ledge that a rival has taken is listed until I find the nest" with scenarios {
   with_ann_and_bo(() => {
     take_turns(["fly sswsss", "soft", "rest"], ["fly sswsss", "fly e"])
     for move in ["nest", "rest"] { _ = send("Bo", "{move}\n") }
@@ -143,7 +140,6 @@ test "the help warns that a listed ledge may be taken, and it's listed until I f
     expect send("Ann", "fly e\n").contains("You're at Bo's nest.\n")
     expect send("Ann", "ledges\n").lines()
       == ["Worth 5 (2 west, 1 south), 3 steps: fly sww.", "Worth 3 (4 south), 4 steps: fly ssss."]
-    expect send("Ann", "help\n").contains("\n{ledges_warning}At any time")
   })
 }
 
