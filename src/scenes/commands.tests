@@ -49,3 +49,12 @@ test "a line that's too long closes the connection" with scenarios {
     expect reply.bytes() == "That line is too long. Goodbye.\n" and reply.is_closed()
   })
 }
+
+test "a line may have 256 bytes, but not 257" with scenarios {
+  with_server(() => {
+    _ = join("Ann")
+    expect send("Ann", "{"chart".pad_end(256)}\n") == "The night hasn't begun yet.\n"
+    reply = write_bytes("Ann", "{"chart".pad_end(257)}\n", 1s)
+    expect reply.bytes() == "That line is too long. Goodbye.\n" and reply.is_closed()
+  })
+}

@@ -2,6 +2,7 @@
 import tasks
 import server/scenarios { close, wait }
 import /src/main { with_server }
+import /src/narration { help }
 import ./clients { greeting, join, join_all, receive, send, wait_or_call, welcome }
 
 test "those who wait see who arrives and who leaves" with scenarios {
@@ -67,6 +68,18 @@ test "wild birds take the lowest free number and the next seat, until dusk" with
     expect receive("Ann") == "{dusk}\nRound 1 of 4. Your turn, with a score of 0.\n"
     expect send("Ann", "call\nshoo\n") == "The night has already begun.\n".repeat(2)
     expect receive("Bo") == "" and send("Ann", "rest\n").starts_with("You rest.")
+  })
+}
+
+test "after dusk, a call is refused or gets its hint, and costs no turn" with scenarios {
+  with_server(rounds: 1, turn_time: 90s, () => {
+    expect join("start")
+      == "{greeting}{help()}A night has 1 round, and you have 90s for each turn.\n"
+        + "start arrives. At the entrance: start.\n{wait_or_call}"
+    expect send("start", "call shy\nstart\n").contains("The flock: start (A), Shy-1 (B).\n")
+    expect send("start", "call shy\n") == "The night has already begun.\n"
+    expect send("start", "call owl\n") == "Type `call bold` or `call shy`.\n"
+    expect send("start", "rest\n").starts_with("You rest.")
   })
 }
 

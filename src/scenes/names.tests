@@ -30,8 +30,9 @@ test "only one of several who ask for a name at once gets it" with scenarios {
 }
 
 test "a line that isn't a name closes the connection" with scenarios {
+  line = each("ann wins", "")
   with_server(() => {
-    reply = write_bytes("a", "ann wins\nann\n", 1s)
+    reply = write_bytes("a", "{line}\nann\n", 1s)
     expect reply.bytes() == "{greeting}A name is 1 to 16 plain letters or digits. Goodbye.\n"
     expect reply.is_closed()
   })

@@ -1,7 +1,7 @@
 // Nights among people: the order of turns, who hears what, and leaving.
 import server/scenarios { close, write_bytes }
 import /src/main { with_server }
-import ./clients { begin_night, receive, rest_in_order, send }
+import ./clients { begin_night, read_to_end, receive, rest_in_order, send }
 
 test "a night is played until dawn, and then the connections close" with scenarios {
   with_server(() => {
@@ -79,6 +79,21 @@ test "when the bird that would end a round has quit, the one before it begins th
     _ = send("Ann", "quit\n")
     expect rest_in_order(["Bo"]).ends_with("Round 3 of 3. Your turn, with a score of 0.\n")
     expect rest_in_order(["Bo", "Cy"]).contains("Dawn.")
+  })
+}
+
+test "birds that have left keep their nests, and can share the win" with scenarios {
+  with_server(rounds: 5, seed: 7, () => {
+    begin_night(["Ann", "Bo", "Cy"])
+    for name in ["Ann", "Bo", "Cy"] { _ = send(name, "fly sswsss\n") }
+    _ = send("Cy", "fly sw\n")
+    _ = send("Bo", "fly essss\n")
+    _ = send("Ann", "fly e\nnest\n")
+    _ = send("Bo", "nest\n")
+    _ = send("Cy", "rest\n")
+    for name in ["Ann", "Bo"] { _ = send(name, "quit\n") }
+    expect read_to_end("Cy", "rest\nrest\n").lines().last_items(4)
+      == ["Ann (A): 3", "Bo (B): 3", "Cy (C): 0", "Ann and Bo share the win!"]
   })
 }
 

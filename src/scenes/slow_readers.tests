@@ -1,5 +1,5 @@
 // Players who fall behind, or stop reading.
-import server/scenarios { close, wait, write_bytes }
+import server/scenarios { checkpoint, close, wait, write_bytes, write_bytes_until }
 import /src/main { with_server }
 import /src/narration { help }
 import ./clients {
@@ -84,6 +84,19 @@ test "a player who floods the server and reads nothing doesn't hold up a rival" 
     expect send("ann", "soft\n").starts_with("Steps to the wall")
     wait(62s)
     expect receive("ann").contains("Round 2 of 4. Your turn")
+  })
+}
+
+test "a turn doesn't wait for its player to read through a flood" with scenarios {
+  with_server(rounds: 24, turn_time: 5s, () => {
+    join_all(["Ann", "Mal"])
+    expect send("Mal", "{"call\nshoo\n".repeat(5000)}start\n")
+      .ends_with("Round 1 of 24. Waiting for Ann.\n")
+    dusk = checkpoint()
+    reply = write_bytes_until("Mal", "", 10s, so_far => so_far.bytes().ends_with("\n"))
+    elapsed_ms = checkpoint().at - dusk.at
+    expect reply.bytes() == "Round 1 of 24. Your turn, with a score of 0.\n"
+    expect 5000 <= elapsed_ms <= 6000
   })
 }
 

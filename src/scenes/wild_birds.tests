@@ -1,10 +1,25 @@
 // Nights with wild birds. Calling and shooing them is in entrance.tests.
-import server/scenarios { wait }
+import server/scenarios { wait, write_bytes }
 import /src/dawns { listed_moves, listed_points }
 import /src/main { with_server }
 import ./clients { join, join_all, read_to_end, receive, send }
 
 fn from_dusk(text: Str) -> Text { text.cut_text("Dusk.").1 else panic("dusk didn't fall") }
+
+test "one person plays a night against a wild bird, from connecting to the verdict" with scenarios {
+  with_server(rounds: 5, seed: 7, () => {
+    _ = send("Ann", "Ann\ncall\nstart\nfly sswsss\nsoft\n")
+    expect send("Ann", "ledges\n").lines()[1] == "Worth 5 (1 west, 1 south), 2 steps: fly sw."
+    reply = write_bytes("Ann", "fly sw\nnest\nrest\n", 1s)
+    expect reply.is_closed()
+    expect reply.bytes().utf8_lossy().lines().last_items(4) == [
+      "Bold-1 played: loud, fly eeenee, fly eeeee, nest, rest.",
+      "Ann (A): 5",
+      "Bold-1 (B): 2",
+      "Ann wins!",
+    ]
+  })
+}
 
 test "a wild bird in the first seat moves at dusk" with scenarios {
   with_server(rounds: 24, () => {
@@ -64,6 +79,29 @@ test "wild birds' moves are listed between the cave and the standings" with scen
         "Shy-1 (C): 0",
         "Nobody nested, so nobody wins.",
       ]
+  })
+}
+
+test "a seed fixes the moves and scores of two bold birds and two shy ones" with scenarios {
+  with_server(rounds: 24, seed: 7, () => {
+    night = read_to_end("Ann", "Ann\ncall\ncall\ncall shy\ncall shy\n{"rest\n".repeat(24)}")
+    for opening in [
+      "Bold-1 played: loud, fly eeenee, fly eeeee, loud, fly eeenn, fly ssee, nest,",
+      "Bold-2 played: loud, fly wwwwww, fly wwws, nest, fly neeen, fly wwwsww, loud,",
+      "Shy-1 played: soft, fly eeene, soft, fly eenne, soft, fly wsseee, fly e,",
+      "Shy-2 played: soft, fly wwwww, soft, fly wwwws, soft, fly nwwnw, soft,",
+    ] {
+      expect night.contains("\n{opening}")
+    }
+
+    expect night.lines().last_items(6) == [
+      "Bold-2 (C): 18 (7 + 6 + 5)",
+      "Shy-1 (D): 8 (5 + 3)",
+      "Bold-1 (B): 6",
+      "Ann (A): 0",
+      "Shy-2 (E): 0",
+      "Bold-2 wins!",
+    ]
   })
 }
 
