@@ -6,10 +6,9 @@ Run it as `PROGRAM=tmp/main slow/late_typing.py`.
 import pathlib
 import sys
 import time
-from concurrent.futures import ThreadPoolExecutor
 
 sys.path.insert(0, str(pathlib.Path(__file__).parent.parent / "test"))
-from slow_readers import Client, serving
+from harness import Client, run_side_by_side, serving
 
 LINES = "Ann\ncall\nstart\n" + "loud\n" * 200
 
@@ -35,9 +34,7 @@ def main():
         (100, None, 58),  # Her system has no room for the rest, and reports no progress.
         (100, 200_000, 58),  # Her system has it all.
     ]
-    with ThreadPoolExecutor(len(cases)) as pool:
-        for run in [pool.submit(typing_late, *case) for case in cases]:
-            run.result()
+    run_side_by_side([(typing_late, *case) for case in cases])
 
 
 if __name__ == "__main__":

@@ -4,10 +4,10 @@
 She then floods the server with requests for that longest list, and her turn must still run out.
 """
 import asyncio
-import os
 import re
-import subprocess
 import time
+
+from harness import serving
 
 LEDGES = 24  # the most that a cave has. With seed 3, each can be heard from the others.
 TURN_SECONDS = 2
@@ -78,16 +78,8 @@ async def play(port):
 
 
 def main():
-    port = os.environ["PORT"]
-    options = ["--listen", f"127.0.0.1:{port}", "--rounds", "1000", "--seed", "3"]
-    options += ["--turn-time", f"{TURN_SECONDS}s"]
-    with subprocess.Popen([os.environ["PROGRAM"], *options], stdout=subprocess.PIPE) as server:
-        try:
-            assert server.stdout.readline().startswith(b"listening on")
-            asyncio.run(asyncio.wait_for(play(int(port)), 60))
-        finally:
-            server.terminate()
-    assert server.returncode == 0
+    with serving("--rounds", "1000", "--seed", "3", "--turn-time", f"{TURN_SECONDS}s") as port:
+        asyncio.run(asyncio.wait_for(play(port), 60))
 
 
 if __name__ == "__main__":

@@ -4,13 +4,13 @@
 Their nights begin as close together as they can. Every turn must run out in the second after its
 time is up. To measure another crowd, give its size as an argument.
 """
-import os
 import resource
 import selectors
 import socket
-import subprocess
 import sys
 import time
+
+from harness import serving
 
 TURN_SECONDS = 5
 CALLS = b"call\ncall\ncall shy\ncall shy\n"
@@ -59,15 +59,8 @@ def time_turns(port, size):
 def main(size=1000):
     _, most_files = resource.getrlimit(resource.RLIMIT_NOFILE)
     resource.setrlimit(resource.RLIMIT_NOFILE, (most_files, most_files))
-    port = os.environ["PORT"]
-    options = ["--listen", f"127.0.0.1:{port}", "--turn-time", f"{TURN_SECONDS}s"]
-    with subprocess.Popen([os.environ["PROGRAM"], *options], stdout=subprocess.PIPE) as server:
-        try:
-            assert server.stdout.readline().startswith(b"listening on")
-            turns = time_turns(int(port), size)
-        finally:
-            server.terminate()
-    assert server.returncode == 0
+    with serving("--turn-time", f"{TURN_SECONDS}s") as port:
+        turns = time_turns(port, size)
     print(f"Turns lasted from {min(turns):.3f} s to {max(turns):.3f} s.")
     assert TURN_SECONDS <= min(turns) and max(turns) <= TURN_SECONDS + 1
 

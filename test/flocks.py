@@ -5,10 +5,10 @@ A bot knows only what it reads. At dawn, each chart that it was shown is compare
 cave, and the scores are worked out again from that picture.
 """
 import asyncio
-import os
 import random
 import re
-import subprocess
+
+from harness import serving
 
 NIGHTS = 40
 STEPS = {"n": (0, -1), "e": (1, 0), "s": (0, 1), "w": (-1, 0)}
@@ -127,15 +127,8 @@ async def play_nights(port):
 
 
 def main():
-    port = os.environ["PORT"]
-    command = [os.environ["PROGRAM"], "--listen", f"127.0.0.1:{port}"]
-    with subprocess.Popen(command, stdout=subprocess.PIPE) as server:
-        try:
-            assert server.stdout.readline().startswith(b"listening on")
-            nights = asyncio.run(asyncio.wait_for(play_nights(int(port)), 120))
-        finally:
-            server.terminate()
-    assert server.returncode == 0
+    with serving() as port:
+        nights = asyncio.run(asyncio.wait_for(play_nights(port), 120))
     for night in nights:
         assert all(scores == night[0] for scores in night)
     return nights

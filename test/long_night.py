@@ -4,9 +4,9 @@
 Meanwhile a player in another night keeps looking at a chart, and mustn't be kept waiting.
 """
 import asyncio
-import os
-import subprocess
 import time
+
+from harness import serving
 
 ROUNDS = 1000
 WILD_BIRDS = ["Bold-1", "Bold-2", "Shy-1", "Shy-2"]
@@ -58,15 +58,8 @@ async def play_nights(port):
 
 
 def main():
-    port = os.environ["PORT"]
-    options = ["--listen", f"127.0.0.1:{port}", "--rounds", str(ROUNDS), "--seed", "3"]
-    with subprocess.Popen([os.environ["PROGRAM"], *options], stdout=subprocess.PIPE) as server:
-        try:
-            assert server.stdout.readline().startswith(b"listening on")
-            asyncio.run(asyncio.wait_for(play_nights(int(port)), 20))
-        finally:
-            server.terminate()
-    assert server.returncode == 0
+    with serving("--rounds", str(ROUNDS), "--seed", "3") as port:
+        asyncio.run(asyncio.wait_for(play_nights(port), 20))
 
 
 if __name__ == "__main__":
