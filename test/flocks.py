@@ -39,14 +39,20 @@ def routes_from(chart, start):
     return routes
 
 
-def choose_move(chart, is_on_good_ledge, last_move, luck):
-    if is_on_good_ledge:
+def worths_wanted(prompt):
+    """A bot that has no nest by the middle of the night settles for any ledge."""
+    number, last, score = map(int, re.findall(r"\d+", prompt)[:3])
+    return "123456789" if score == 0 and number > last // 2 else "56789"
+
+
+def choose_move(chart, worths, last_line, last_move, luck):
+    if re.search(f"free ledge worth [{worths}]", last_line):
         return "nest"
     here = next(spot for spot, symbol in chart.items() if symbol == "@")
     routes = routes_from(chart, here)
     if sum(chart[spot] == "?" and len(routes[spot]) <= 5 for spot in routes) > 1:
         return "soft"
-    ledges = [spot for spot in routes if chart[spot] in "?56789"]
+    ledges = [spot for spot in routes if chart[spot] in f"?{worths}"]
     edges = [
         (x, y) for x, y in routes
         if any((x + dx, y + dy) not in chart for dx, dy in STEPS.values())
@@ -72,8 +78,8 @@ async def play(reader, writer, luck):
             rows, lines = [], []
         assert "bump" not in line and "still your turn" not in line, line
         if "Your turn" in line:
-            is_on_good_ledge = bool(lines and re.search("free ledge worth [5-9]", lines[-1]))
-            move = choose_move(pictures[-1], is_on_good_ledge, move, luck)
+            last_line = lines[-1] if lines else ""
+            move = choose_move(pictures[-1], worths_wanted(line), last_line, move, luck)
             writer.write(f"{move}\r\n".encode())
         lines.append(line.rstrip())
     writer.close()
