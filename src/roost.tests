@@ -6,6 +6,88 @@ import ./referee { Referee }
 
 type Who = Int where 0 <= it < 7
 
+fn new_roost(rounds: Rounds = 2, turn_time: Duration = 0s, seed: Int? = 1) -> Roost {
+  Roost { settings: Settings { rounds, turn_time, seed } }
+}
+
+fn Roost.admit(edit self, edit tx: Tx, name: Name) -> PlayerId {
+  @join(edit tx, name) else panic("the name is taken")
+}
+
+// Two people begin a night. They're returned in the order of their seats.
+fn Roost.begin_pair(edit self, edit tx: Tx) -> List<PlayerId> {
+  players = ["ann", "bo"].map(name => @admit(edit tx, name))
+  @start(edit tx, players[0])
+  players
+}
+
+// Names
+
+// The word that stands in place of a winner's name, at a dawn that has no winner.
+fn word_for_no_bird() -> Text {
+  var state = new_roost(rounds: 1), tx = Tx.for_test()
+  players = state.begin_pair(edit tx)
+  for player in players { state.play(edit tx, player, :rest) }
+  text = state.take_outbox(players[0]).text
+  [.., word, "wins."] = text.words().list() else panic("the verdict has a winner")
+  word
+}
+
+test "a name is refused just when it could be read as a rival's, or as no bird's" (
+  capitals: u8,
+  rivals: Who,
+) {
+  no_bird = word_for_no_bird()
+  for word in [no_bird, "{no_bird}2", "a{no_bird}", no_bird[1..], "bird0", "bird3", "bird"] {
+    var state = new_roost(), tx = Tx.for_test(), name = ""
+    for i, letter in word.bytes {
+      name.push(if (capitals >> i) & 1 == 1 { letter.upper_ascii() } else { letter })
+    }
+
+    names = List.filled_by(rivals % max_birds, i => "bird{i}")
+    players = names.map(rival => state.admit(edit tx, rival))
+    for player in players { _ = state.take_outbox(player) }
+    is_refused = state.join(edit tx, name) is none
+    expect is_refused == (word == no_bird or names.has(word))
+    expect players.all(player => state.has_output(player) != is_refused)
+  }
+}
+
+// Nights, and what's left after them
+
+// Dawn shows the cave, so one that came again would be no secret.
+test "without a seed, each night has a new cave" {
+  var state = new_roost(rounds: 1, seed: none), tx = Tx.for_test(), dawns = Set<Text>()
+  for _ in 0..3 {
+    players = state.begin_pair(edit tx)
+    for player in players { state.play(edit tx, player, :rest) }
+    text = state.take_outbox(players[0]).text
+    dawns.add(text.cut_text("Dawn.").1 else panic("dawn didn't come"))
+  }
+
+  expect dawns.size == 3
+}
+
+test "a move made just after a night was found late doesn't cost the next bird its turn" {
+  var state = new_roost(turn_time: 60s), tx = Tx.for_test()
+  players = state.begin_pair(edit tx)
+  _ = tasks.sleep(60s)
+  [late] = state.late_nights(Clock.monotonic()) else panic("the night isn't late")
+  state.play(edit tx, players[0], :rest)
+  state.time_out(edit tx, late)
+  expect state.take_outbox(players[1]).text
+    .ends_with("Round 1 of 2. Your turn, with a score of 0.\n")
+}
+
+test "nothing is kept of a night whose last person is dropped" {
+  var state = new_roost(rounds: 6), tx = Tx.for_test()
+  id = state.admit(edit tx, "ann")
+  state.call(edit tx, id, :bold)
+  state.start(edit tx, id)
+  for _ in 0..3 { state.time_out(edit tx, NightId(0)) }
+  expect state.nights.is_empty() and not state.take_outbox(id).text.contains("Dawn.")
+}
+
 type Event =
   | join
   | call(Who, Kind)
@@ -17,17 +99,13 @@ type Event =
   | leave(Who)
   | time_out(Who)
 
-fn new_roost() -> Roost {
-  Roost { settings: Settings { rounds: 2, turn_time: 0s, seed: 1 } }
-}
-
 test "whatever players do, in any order, nothing is kept once they've all gone" (
   events: List<Event>,
 ) {
   var state = new_roost(), tx = Tx.for_test(), online = List<PlayerId>()
   for number, event in [Event.join, :join, :start(0), :join] + events {
     match event {
-      :join => online.push(state.join(edit tx, "bird{number}") else panic("the name is free"))
+      :join => online.push(state.admit(edit tx, "bird{number}"))
       :call(who, kind) if who < online.size => state.call(edit tx, online[who], kind)
       :shoo(who) if who < online.size => state.shoo(edit tx, online[who])
       :start(who) if who < online.size => state.start(edit tx, online[who])
@@ -44,9 +122,11 @@ test "whatever players do, in any order, nothing is kept once they've all gone" 
   expect state.clients.is_empty() and state.nights.is_empty() and state.waiting.is_empty()
 }
 
+// Slow readers
+
 test "an outbox that nobody reads stops growing, and ends its connection" {
   var state = new_roost(), tx = Tx.for_test()
-  id = state.join(edit tx, "ann") else panic("the name is free")
+  id = state.admit(edit tx, "ann")
   for _ in 0..1000 { state.tell(edit tx, id, "x".repeat(100)) }
   outbox = state.take_outbox(id)
   expect outbox.is_last and outbox.text.ends_with("xYou fell too far behind.\n")
@@ -55,8 +135,8 @@ test "an outbox that nobody reads stops growing, and ends its connection" {
 
 test "a flood at the entrance doesn't fill the memory for someone who reads none of it" {
   var state = new_roost(), tx = Tx.for_test()
-  ann = state.join(edit tx, "ann") else panic("the name is free")
-  mal = state.join(edit tx, "mal") else panic("the name is free")
+  ann = state.admit(edit tx, "ann")
+  mal = state.admit(edit tx, "mal")
   _ = state.take_outbox(ann)
   for _ in 0..2000 {
     state.call(edit tx, mal, :bold)
@@ -68,6 +148,21 @@ test "a flood at the entrance doesn't fill the memory for someone who reads none
   client = state.clients.at(ann)
   expect not client.outbox.is_last and client.outbox.text.size + client.held_news.size < 65 << 10
 }
+
+test "a dawn with wild birds is sent whole, even if it overfills the outbox" {
+  var state = new_roost(), tx = Tx.for_test()
+  id = state.admit(edit tx, "ann")
+  for _ in 0..4 { state.call(edit tx, id, :bold) }
+  state.play(edit tx, id, :rest)
+  _ = state.take_outbox(id)
+  state.tell(edit tx, id, "x".repeat(max_outbox_size))
+  state.play(edit tx, id, :rest)
+  outbox = state.take_outbox(id)
+  expect outbox.is_last and outbox.text.count(" played: ") == 4
+  expect outbox.text.ends_with("Nobody nested, so nobody wins.\n")
+}
+
+// Every word, against the referee
 
 // One of the roost's nights, with a referee that's given the same moves.
 data Mirror { id: NightId, players: List<PlayerId>, bots: List<Bot>, referee: Referee }
@@ -141,8 +236,8 @@ fn pick_flock(edit rng: Rng, size: Int, has_wild_birds: Bool) -> List<Kind?> {
 
 // Plays nights of two to five birds side by side until dawn, and returns all that was read.
 fn refereed_nights(seed: Int, has_wild_birds: Bool = false) -> Text {
-  var state = Roost { settings: Settings { rounds: 20, turn_time: 0s, seed: none } }
-  var tx = Tx.for_test(), rng = random.new(seed), read = ""
+  var state = new_roost(rounds: 20, seed: none), tx = Tx.for_test()
+  var rng = random.new(seed), read = ""
   var mirrors = [2, 3, 4, 5].map(size => {
     flock = pick_flock(edit rng, size, has_wild_birds)
     state.begin_mirror(edit tx, flock, rng.below(1 << 40))
@@ -200,10 +295,12 @@ test "the refereed nights with wild birds reach dawn, and have people who leave 
   expect missing == []
 }
 
+// Flocks of wild birds
+
 // Each wild bird's points and its first five moves, in 24 rounds with a person who only rests.
 fn wild_flock_night(kind: Kind, size: Int, seed: Int) -> List<(Int, Text)> {
-  var state = Roost { settings: Settings { rounds: 24, turn_time: 0s, seed } }, tx = Tx.for_test()
-  id = state.join(edit tx, "Ann") else panic("the name is free")
+  var state = new_roost(rounds: 24, seed: seed), tx = Tx.for_test()
+  id = state.admit(edit tx, "Ann")
   for _ in 0..size { state.call(edit tx, id, kind) }
   state.start(edit tx, id)
   for _ in 0..24 { state.play(edit tx, id, :rest) }
@@ -227,87 +324,4 @@ test "however many wild birds are of one kind, they part ways, and each is a riv
       expect nights.count(birds => birds[i].1 == birds[other].1) <= 25
     }
   }
-}
-
-// Dawn shows the cave, so one that came again would be no secret.
-test "without a seed, each night has a new cave" {
-  var state = Roost { settings: Settings { rounds: 1, turn_time: 0s, seed: none } }
-  var tx = Tx.for_test(), dawns = Set<Text>()
-  for _ in 0..3 {
-    players = ["ann", "bo"].map(name => state.join(edit tx, name) else panic("the name is free"))
-    state.start(edit tx, players[0])
-    for player in players { state.play(edit tx, player, :rest) }
-    text = state.take_outbox(players[0]).text
-    dawns.add(text.cut_text("Dawn.").1 else panic("dawn didn't come"))
-  }
-
-  expect dawns.size == 3
-}
-
-test "a move made just after a night was found late doesn't cost the next bird its turn" {
-  var state = Roost { settings: Settings { rounds: 2, turn_time: 60s, seed: 1 } }
-  var tx = Tx.for_test()
-  players = ["ann", "bo"].map(name => state.join(edit tx, name) else panic("the name is free"))
-  state.start(edit tx, players[0])
-  _ = tasks.sleep(60s)
-  [late] = state.late_nights(Clock.monotonic()) else panic("the night isn't late")
-  state.play(edit tx, players[0], :rest)
-  state.time_out(edit tx, late)
-  expect state.take_outbox(players[1]).text
-    .ends_with("Round 1 of 2. Your turn, with a score of 0.\n")
-}
-
-// The word that stands in place of a winner's name, at a dawn that has no winner.
-fn word_for_no_bird() -> Text {
-  var state = Roost { settings: Settings { rounds: 1, turn_time: 0s, seed: 1 } }
-  var tx = Tx.for_test()
-  players = ["ann", "bo"].map(name => state.join(edit tx, name) else panic("the name is free"))
-  state.start(edit tx, players[0])
-  for player in players { state.play(edit tx, player, :rest) }
-  text = state.take_outbox(players[0]).text
-  [.., word, "wins."] = text.words().list() else panic("the verdict has a winner")
-  word
-}
-
-test "a name is refused just when it could be read as a rival's, or as no bird's" (
-  capitals: u8,
-  rivals: Who,
-) {
-  no_bird = word_for_no_bird()
-  for word in [no_bird, "{no_bird}2", "a{no_bird}", no_bird[1..], "bird0", "bird3", "bird"] {
-    var state = new_roost(), tx = Tx.for_test(), name = ""
-    for i, letter in word.bytes {
-      name.push(if (capitals >> i) & 1 == 1 { letter.upper_ascii() } else { letter })
-    }
-
-    names = List.filled_by(rivals % max_birds, i => "bird{i}")
-    players = names.map(rival => state.join(edit tx, rival) else panic("the name is free"))
-    for player in players { _ = state.take_outbox(player) }
-    is_refused = state.join(edit tx, name) is none
-    expect is_refused == (word == no_bird or names.has(word))
-    expect players.all(player => state.has_output(player) != is_refused)
-  }
-}
-
-test "nothing is kept of a night whose last person is dropped" {
-  var state = Roost { settings: Settings { rounds: 6, turn_time: 0s, seed: 1 } }
-  var tx = Tx.for_test()
-  id = state.join(edit tx, "ann") else panic("the name is free")
-  state.call(edit tx, id, :bold)
-  state.start(edit tx, id)
-  for _ in 0..3 { state.time_out(edit tx, NightId(0)) }
-  expect state.nights.is_empty() and not state.take_outbox(id).text.contains("Dawn.")
-}
-
-test "a dawn with wild birds is sent whole, even if it overfills the outbox" {
-  var state = new_roost(), tx = Tx.for_test()
-  id = state.join(edit tx, "ann") else panic("the name is free")
-  for _ in 0..4 { state.call(edit tx, id, :bold) }
-  state.play(edit tx, id, :rest)
-  _ = state.take_outbox(id)
-  state.tell(edit tx, id, "x".repeat(max_outbox_size))
-  state.play(edit tx, id, :rest)
-  outbox = state.take_outbox(id)
-  expect outbox.is_last and outbox.text.count(" played: ") == 4
-  expect outbox.text.ends_with("Nobody nested, so nobody wins.\n")
 }
