@@ -1,5 +1,5 @@
-// Puts the game into words. Nothing here is given the cave or the game, so the words can't tell a
-// player more than the news does.
+// Every sentence that a player reads, except for the hints in command.stet. Nothing here is given
+// the cave or the game, so the words can't tell a player more than the news does.
 import ./chart { Mark, Seat }
 import ./command { spell }
 import ./flight { Flight, cut_into_flights, max_flight }
@@ -8,13 +8,30 @@ import ./grid { Direction, Spot }
 import ./ledges { Ledge }
 import ./news { News, Setting }
 import ./picture { draw_chart, legend, seat_letter }
+import ./player { max_name_size }
 import ./score { Score, scoring_nests, winners }
 import ./sound { Bearing, Click }
-import ./turns { Rounds }
+import ./turns { Rounds, max_birds, min_birds }
 
-pub const goodbye = "Goodbye.\n"
+// At the prompt for a name
+pub const title = "Clicks in the Cave. "
+pub const name_taken = "That name is taken. "
+pub const ask_name = "What is your name?\n"
+
+// Replies to a command that can't be carried out
 pub const too_early = "The night hasn't begun yet.\n"
 pub const too_late = "The night has already begun.\n"
+pub const no_rival = "You need at least one rival.\n"
+pub const no_wild_bird = "There's no wild bird here.\n"
+
+// The last words on a connection
+pub const goodbye = "Goodbye.\n"
+pub const not_a_name = "A name is 1 to {max_name_size} plain letters or digits. Goodbye.\n"
+pub const line_too_long = "That line is too long. Goodbye.\n"
+pub const silent_too_long = "You were silent for too long. Goodbye.\n"
+pub const too_far_behind = "You fell too far behind.\n"
+pub const server_full = "The cave is full. Try again later.\n"
+pub const shutting_down = "The server is shutting down.\n"
 
 pub fn help() -> Text {
   (soft, loud) = (Click.soft, Click.loud)
@@ -35,6 +52,27 @@ pub fn help() -> Text {
     {legend}
 
     """
+}
+
+pub fn welcome(rounds: Rounds, turn_time: Duration) -> Text {
+  length = rounds.with_noun("round", "rounds")
+  "{help()}A night has {length}, and you have {turn_time} for each turn.\n"
+}
+
+// `names` are those who are at the entrance afterward.
+pub fn arrival(name: Str, names: [Text]) -> Text { "{name} arrives. {entrance_text(names)}" }
+pub fn departure(name: Str, names: [Text]) -> Text { "{name} leaves. {entrance_text(names)}" }
+
+fn entrance_text(names: [Text]) -> Text {
+  advice = if names.size < min_birds {
+    "Waiting for a rival. Type `call` for a wild one.\n"
+  } else if names.size < max_birds {
+    "Type `start` to begin, or wait for more birds.\n"
+  } else {
+    ""
+  }
+
+  "At the entrance: {names.join(", ")}.\n{advice}"
 }
 
 pub fn narrate(news: News, setting: Setting) -> Text {

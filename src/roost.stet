@@ -67,12 +67,7 @@ pub fn Roost.join(edit self, edit tx: Tx, name: Name) -> PlayerId? {
   if @waiting.any(other => other.name().equals_no_case_ascii(name)) { return none }
   id = @new_player_id()
   @clients.put(id, Client {})
-  @tell(edit tx, id, narration.help())
-  @tell(
-    edit tx,
-    id,
-    "A night has {@settings.rounds.with_noun("round", "rounds")}, and you have {@settings.turn_time} for each turn.\n",
-  )
+  @tell(edit tx, id, narration.welcome(@settings.rounds, @settings.turn_time))
   @arrive(edit tx, Player { id, identity: :person(name) }, id)
   id
 }
@@ -88,7 +83,7 @@ pub fn Roost.call(edit self, edit tx: Tx, caller: PlayerId, kind: Kind) {
 pub fn Roost.shoo(edit self, edit tx: Tx, id: PlayerId) {
   if not @is_waiting(id) { return @tell(edit tx, id, narration.too_late) }
   position = @waiting.find_last_where(other => other.is_wild())
-    else return @tell(edit tx, id, "There's no wild bird here.\n")
+    else return @tell(edit tx, id, narration.no_wild_bird)
   @depart(edit tx, position, id)
 }
 
@@ -101,15 +96,17 @@ pub fn Roost.is_waiting(self, id: PlayerId) -> Bool { @clients.at(id).place is :
 
 fn Roost.arrive(edit self, edit tx: Tx, newcomer: Player, doer: PlayerId) {
   @waiting.push(newcomer)
-  @tell_waiting(edit tx, "{newcomer.name()} arrives.", doer)
+  @tell_waiting(edit tx, narration.arrival(newcomer.name(), @waiting_names()), doer)
   if @waiting.size == max_birds { @begin_night(edit tx) }
 }
 
 fn Roost.depart(edit self, edit tx: Tx, position: Size, doer: PlayerId) {
   leaver = @waiting.remove(position)
-  @tell_waiting(edit tx, "{leaver.name()} leaves.", doer)
+  @tell_waiting(edit tx, narration.departure(leaver.name(), @waiting_names()), doer)
   if @waiting_people().is_empty() { @waiting.clear() }
 }
+
+fn Roost.waiting_names(self) -> List<Text> { @waiting.map(each => each.name()) }
 
 fn Roost.waiting_people(self) -> List<PlayerId> {
   @waiting.filter(each => not each.is_wild()).map(each => each.id)
@@ -133,7 +130,7 @@ pub fn Roost.start(edit self, edit tx: Tx, id: PlayerId) {
   if not @is_waiting(id) {
     @tell(edit tx, id, narration.too_late)
   } else if @waiting.size < min_birds {
-    @tell(edit tx, id, "You need at least one rival.\n")
+    @tell(edit tx, id, narration.no_rival)
   } else {
     @begin_night(edit tx)
   }
@@ -226,17 +223,7 @@ fn Roost.carry_on(edit self, edit tx: Tx, night_id: NightId) {
 }
 
 // To `doer`, the news is the reply to a line, so it's never spared.
-fn Roost.tell_waiting(edit self, edit tx: Tx, news: Str, doer: PlayerId) {
-  names = @waiting.map(other => other.name()).join(", ")
-  advice = if @waiting.size < min_birds {
-    "Waiting for a rival. Type `call` for a wild one.\n"
-  } else if @waiting.size < max_birds {
-    "Type `start` to begin, or wait for more birds.\n"
-  } else {
-    ""
-  }
-
-  text = "{news} At the entrance: {names}.\n{advice}"
+fn Roost.tell_waiting(edit self, edit tx: Tx, text: Str, doer: PlayerId) {
   for id in @waiting_people() {
     if id == doer { @tell(edit tx, id, text) } else { @tell_or_hold(edit tx, id, text) }
   }
@@ -270,7 +257,7 @@ pub fn Roost.tell(edit self, edit tx: Tx, id: PlayerId, text: Str, is_limited: B
   outbox.text.add(replace(edit client.held_news, ""))
   outbox.is_last =
     is_limited and outbox.text.size + text.size > max_outbox_size + client.unread_news
-  outbox.text.add(if outbox.is_last { "You fell too far behind.\n" } else { text })
+  outbox.text.add(if outbox.is_last { narration.too_far_behind } else { text })
   tx.wake_all(output_signal(id))
 }
 

@@ -5,7 +5,7 @@ import tasks
 import server/listener
 import ./command
 import ./narration
-import ./player { Name, PlayerId, max_name_size }
+import ./player { Name, PlayerId }
 import ./roost { Shared }
 
 const max_line_size = 256
@@ -132,11 +132,11 @@ fn obey(id: PlayerId, line: Str) {
 // Asks until it gets a free name. A line that isn't a name ends the connection, since the client
 // may be speaking some other protocol.
 fn admit(edit connection: listener.Connection) -> Guest? {
-  connection.send("Clicks in the Cave. What is your name?\n")
+  connection.send("{narration.title}{narration.ask_name}")
   loop {
     connection.mark_idle()
     name = Name.of(connection.read_line(max_line_size).trim().utf8_lossy()) else {
-      connection.send("A name is 1 to {max_name_size} plain letters or digits. Goodbye.\n")
+      connection.send(narration.not_a_name)
       return none
     }
 
@@ -150,21 +150,21 @@ fn admit(edit connection: listener.Connection) -> Guest? {
       }
       else => match shared_state.change(Shared, (state, tx) => state.join(edit tx, name)) {
         some(id) => return Guest { id }
-        none => "That name is taken. "
+        none => narration.name_taken
       }
     }
 
-    connection.send("{reply}What is your name?\n")
+    connection.send("{reply}{narration.ask_name}")
   }
 }
 
 // The listener calls this whenever a connection ends, unless handle_connection returned normally.
 pub fn send_goodbye(socket: net.Conn, reason: listener.EndReason) {
   match reason {
-    :full => _ = Net.write(socket, "The cave is full. Try again later.\n")
-    :draining => _ = Net.write(socket, "The server is shutting down.\n")
-    :idle => _ = Net.write(socket, "You were silent for too long. Goodbye.\n")
-    :too_long => _ = Net.write(socket, "That line is too long. Goodbye.\n")
+    :full => _ = Net.write(socket, narration.server_full)
+    :draining => _ = Net.write(socket, narration.shutting_down)
+    :idle => _ = Net.write(socket, narration.silent_too_long)
+    :too_long => _ = Net.write(socket, narration.line_too_long)
     :stopped(_) | :closed | :aborted => {}
   }
 }
