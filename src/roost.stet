@@ -6,12 +6,12 @@ import server/listener
 import ./cave
 import ./game { Move }
 import ./narration
-import ./night { Night }
+import ./night { Message, Night }
+import ./outbox { Outbox, Output }
 import ./player { Name, Player, PlayerId }
 import ./turns { Rounds, max_birds, min_birds }
 import ./wild { Kind }
 
-const max_outbox_size = 64 << 10  // A player who falls further behind than this is disconnected.
 const output_added = tasks.Notify.new()
 
 // A turn may run a second over its time. `grace` lets its prompt reach the player, so that it never
@@ -19,28 +19,14 @@ const output_added = tasks.Notify.new()
 const grace = 200ms
 const tick = 50ms
 
-// How far ahead of a person the news of others at the entrance may get, and how much of it she's
-// taken to have read at each `catch_up`.
-const max_unread_news = 64 << 10
-const news_per_catch_up = 1 << 10
-
 pub shared port Shared = SharedState<Roost>
 
 // With a seed, every night has the same cave.
 pub data Settings { rounds: Rounds, turn_time: Duration, seed: Int? }
 
-// What a player has yet to be sent. If `is_last` is set, the connection ends after that.
-pub data Outbox { text: Text = "", is_last: Bool = false }
-
 pub type NightId = distinct Int
 type Place = waiting | playing(NightId) | finished
-
-type Client {
-  place: Place = :waiting,
-  outbox: Outbox = Outbox {},
-  unread_news: Size = 0,  // of what others did at the entrance, as far as the server can tell
-  held_news: Text = "",   // the latest such news, if she was too far behind to be told it
-}
+type Client { place: Place = :waiting, outbox: Outbox = Outbox() }
 
 pub type Roost {
   settings: Settings,
@@ -208,79 +194,62 @@ fn Roost.change_night(edit self, edit tx: Tx, night_id: NightId, change: fn(edit
 fn Roost.carry_on(edit self, edit tx: Tx, night_id: NightId) {
   @nights.at_to_edit(night_id).play_wild_turns(Clock.monotonic())
   for message in @nights.at_to_edit(night_id).take_messages() {
-    if @nights.at(night_id).is_wild(message.to) { continue }
-    if message.is_last {
-      // Wild birds' moves can make a dawn long, and that doesn't mean that its reader is behind.
-      is_limited = not @nights.at(night_id).has_wild_birds()
-      @tell_last(edit tx, message.to, message.text, is_limited)
-      @clients.at_to_edit(message.to).place = :finished
-    } else {
-      @tell(edit tx, message.to, message.text)
-    }
+    if not @nights.at(night_id).is_wild(message.to) { @deliver(edit tx, night_id, message) }
   }
 
   if @nights.at(night_id).is_over() { @nights.remove(night_id) }
 }
 
-// To `doer`, the news is the reply to a line, so it's never spared.
+fn Roost.deliver(edit self, edit tx: Tx, night_id: NightId, message: Message) {
+  if not message.is_last { return @tell(edit tx, message.to, message.text) }
+  @clients.at_to_edit(message.to).place = :finished
+  if @nights.at(night_id).has_wild_birds() {
+    @change_outbox(edit tx, message.to, outbox => outbox.end_with_whole(message.text))
+  } else {
+    @tell_last(edit tx, message.to, message.text)
+  }
+}
+
+// To `doer`, this is the reply to a line. To the others, it's a bulletin.
 fn Roost.tell_waiting(edit self, edit tx: Tx, text: Str, doer: PlayerId) {
   for id in @waiting_people() {
-    if id == doer { @tell(edit tx, id, text) } else { @tell_or_hold(edit tx, id, text) }
+    @change_outbox(edit tx, id, outbox => {
+      if id == doer { outbox.add(text) } else { outbox.add_bulletin(text) }
+    })
   }
 }
 
-// Others can make news faster than anyone reads it. Each piece lists who's at the entrance, so a
-// person who is far behind needs only the latest.
-fn Roost.tell_or_hold(edit self, edit tx: Tx, id: PlayerId, news: Str) {
-  edit client = @clients.at_to_edit(id)
-  if client.unread_news + news.size > max_unread_news {
-    client.held_news = news
-  } else {
-    client.unread_news += news.size
-    @tell(edit tx, id, news)
-  }
-}
-
-// Call this at intervals, whenever all that was taken from the outbox has reached the person.
-pub fn Roost.catch_up(edit self, edit tx: Tx, id: PlayerId) {
-  if @has_output(id) { return }
-  edit client = @clients.at_to_edit(id)
-  client.unread_news = max(client.unread_news - news_per_catch_up, 0)
-  if not client.held_news.is_empty() { @tell(edit tx, id, "") }
-}
-
-// Any news that's held goes first. What others did at the entrance doesn't count toward the limit.
-pub fn Roost.tell(edit self, edit tx: Tx, id: PlayerId, text: Str, is_limited: Bool = true) {
-  edit client = @clients.at_to_edit(id)
-  edit outbox = client.outbox
-  if outbox.is_last { return }
-  outbox.text.add(replace(edit client.held_news, ""))
-  outbox.is_last =
-    is_limited and outbox.text.size + text.size > max_outbox_size + client.unread_news
-  outbox.text.add(if outbox.is_last { narration.too_far_behind } else { text })
-  tx.wake_all(output_signal(id))
+pub fn Roost.tell(edit self, edit tx: Tx, id: PlayerId, text: Str) {
+  @change_outbox(edit tx, id, outbox => outbox.add(text))
 }
 
 // The connection ends once this has been sent.
-pub fn Roost.tell_last(edit self, edit tx: Tx, id: PlayerId, text: Str, is_limited: Bool = true) {
-  @tell(edit tx, id, text, is_limited)
-  @clients.at_to_edit(id).outbox.is_last = true
+pub fn Roost.tell_last(edit self, edit tx: Tx, id: PlayerId, text: Str) {
+  @change_outbox(edit tx, id, outbox => outbox.end_with(text))
 }
 
-// This is woken whenever the player's outbox changes.
+pub fn Roost.catch_up(edit self, edit tx: Tx, id: PlayerId) {
+  @change_outbox(edit tx, id, outbox => outbox.catch_up())
+}
+
+fn Roost.change_outbox(edit self, edit tx: Tx, id: PlayerId, change: fn(edit Outbox)) {
+  edit outbox = @clients.at_to_edit(id).outbox
+  change(edit outbox)
+  if outbox.has_output() { tx.wake_all(output_signal(id)) }
+}
+
+// This is woken whenever the player has more to be sent.
 pub fn output_signal(id: PlayerId) -> tasks.Notify { output_added.derive(Int(id)) }
 
-pub fn Roost.has_output(self, id: PlayerId) -> Bool { @clients.at(id).outbox != Outbox {} }
+pub fn Roost.has_output(self, id: PlayerId) -> Bool { @clients.at(id).outbox.has_output() }
 
-pub fn Roost.has_last_message(self, id: PlayerId) -> Bool { @clients.at(id).outbox.is_last }
+pub fn Roost.has_last_message(self, id: PlayerId) -> Bool { @clients.at(id).outbox.has_ended }
 
 // Whether the player will be told nothing more, but still has a place in a flock.
 pub fn Roost.is_leaving(self, id: PlayerId) -> Bool {
-  client = @clients.at(id)
-  client.outbox.is_last and client.place is not :finished
+  @has_last_message(id) and @clients.at(id).place is not :finished
 }
 
-pub fn Roost.take_outbox(edit self, id: PlayerId) -> Outbox {
-  edit outbox = @clients.at_to_edit(id).outbox
-  Outbox { text: replace(edit outbox.text, ""), is_last: outbox.is_last }
+pub fn Roost.take_output(edit self, id: PlayerId) -> Output {
+  @clients.at_to_edit(id).outbox.take_output()
 }

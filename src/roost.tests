@@ -1,6 +1,7 @@
 import random { Rng }
 import ./bots { Bot }
 import ./dawns { listed_moves, listed_points }
+import ./outbox { max_backlog }
 import ./reader { move_from_words }
 import ./referee { Referee }
 
@@ -28,7 +29,7 @@ fn word_for_no_bird() -> Text {
   var state = new_roost(rounds: 1), tx = Tx.for_test()
   players = state.begin_pair(edit tx)
   for player in players { state.play(edit tx, player, :rest) }
-  text = state.take_outbox(players[0]).text
+  text = state.take_output(players[0]).text
   [.., word, "wins."] = text.words().list() else panic("the verdict has a winner")
   word
 }
@@ -46,7 +47,7 @@ test "a name is refused just when it could be read as a rival's, or as no bird's
 
     names = List.filled_by(rivals % max_birds, i => "bird{i}")
     players = names.map(rival => state.admit(edit tx, rival))
-    for player in players { _ = state.take_outbox(player) }
+    for player in players { _ = state.take_output(player) }
     is_refused = state.join(edit tx, name) is none
     expect is_refused == (word == no_bird or names.has(word))
     expect players.all(player => state.has_output(player) != is_refused)
@@ -61,7 +62,7 @@ test "without a seed, each night has a new cave" {
   for _ in 0..3 {
     players = state.begin_pair(edit tx)
     for player in players { state.play(edit tx, player, :rest) }
-    text = state.take_outbox(players[0]).text
+    text = state.take_output(players[0]).text
     dawns.add(text.cut_text("Dawn.").1 else panic("dawn didn't come"))
   }
 
@@ -75,7 +76,7 @@ test "a move made just after a night was found late doesn't cost the next bird i
   [late] = state.late_nights(Clock.monotonic()) else panic("the night isn't late")
   state.play(edit tx, players[0], :rest)
   state.time_out(edit tx, late)
-  expect state.take_outbox(players[1]).text
+  expect state.take_output(players[1]).text
     .ends_with("Round 1 of 2. Your turn, with a score of 0.\n")
 }
 
@@ -85,7 +86,7 @@ test "nothing is kept of a night whose last person is dropped" {
   state.call(edit tx, id, :bold)
   state.start(edit tx, id)
   for _ in 0..3 { state.time_out(edit tx, NightId(0)) }
-  expect state.nights.is_empty() and not state.take_outbox(id).text.contains("Dawn.")
+  expect state.nights.is_empty() and not state.take_output(id).text.contains("Dawn.")
 }
 
 type Event =
@@ -128,25 +129,26 @@ test "an outbox that nobody reads stops growing, and ends its connection" {
   var state = new_roost(), tx = Tx.for_test()
   id = state.admit(edit tx, "ann")
   for _ in 0..1000 { state.tell(edit tx, id, "x".repeat(100)) }
-  outbox = state.take_outbox(id)
-  expect outbox.is_last and outbox.text.ends_with("xYou fell too far behind.\n")
-  expect outbox.text.size < max_outbox_size + 100
+  output = state.take_output(id)
+  expect output.is_last and output.text.ends_with("xYou fell too far behind.\n")
+  expect output.text.size < max_backlog + 100
 }
 
 test "a flood at the entrance doesn't fill the memory for someone who reads none of it" {
   var state = new_roost(), tx = Tx.for_test()
   ann = state.admit(edit tx, "ann")
   mal = state.admit(edit tx, "mal")
-  _ = state.take_outbox(ann)
+  _ = state.take_output(ann)
   for _ in 0..2000 {
     state.call(edit tx, mal, :bold)
     state.shoo(edit tx, mal)
-    _ = state.take_outbox(mal)
+    _ = state.take_output(mal)
     state.catch_up(edit tx, ann)
   }
 
-  client = state.clients.at(ann)
-  expect not client.outbox.is_last and client.outbox.text.size + client.held_news.size < 65 << 10
+  state.shoo(edit tx, ann)  // Its reply brings out any bulletin that's held.
+  output = state.take_output(ann)
+  expect not output.is_last and output.text.size < 65 << 10
 }
 
 test "a dawn with wild birds is sent whole, even if it overfills the outbox" {
@@ -154,12 +156,12 @@ test "a dawn with wild birds is sent whole, even if it overfills the outbox" {
   id = state.admit(edit tx, "ann")
   for _ in 0..4 { state.call(edit tx, id, :bold) }
   state.play(edit tx, id, :rest)
-  _ = state.take_outbox(id)
-  state.tell(edit tx, id, "x".repeat(max_outbox_size))
+  _ = state.take_output(id)
+  state.tell(edit tx, id, "x".repeat(max_backlog))
   state.play(edit tx, id, :rest)
-  outbox = state.take_outbox(id)
-  expect outbox.is_last and outbox.text.count(" played: ") == 4
-  expect outbox.text.ends_with("Nobody nested, so nobody wins.\n")
+  output = state.take_output(id)
+  expect output.is_last and output.text.count(" played: ") == 4
+  expect output.text.ends_with("Nobody nested, so nobody wins.\n")
 }
 
 // Every word, against the referee
@@ -187,7 +189,7 @@ fn Roost.begin_mirror(edit self, edit tx: Tx, flock: [Kind?], seed: Int) -> Mirr
   var referee = Referee(cave.generate(seed), names, @settings.rounds)
   for seat, player in players {
     if flock[seat] is not none { continue }  // A wild bird has no outbox.
-    expect @take_outbox(player).text.ends_with(replace(edit referee.flyers[seat].unread, ""))
+    expect @take_output(player).text.ends_with(replace(edit referee.flyers[seat].unread, ""))
   }
 
   Mirror { id, players, bots: List.filled(flock.size, Bot {}), referee }
@@ -250,8 +252,8 @@ fn refereed_nights(seed: Int, has_wild_birds: Bool = false) -> Text {
       for seat, edit flyer in mirror.referee.flyers {
         if not state.clients.has(mirror.players[seat]) { continue }
         text = replace(edit flyer.unread, "")
-        expect state.take_outbox(mirror.players[seat])
-          == Outbox { text, is_last: is_dawn or flyer.has_left }
+        expect state.take_output(mirror.players[seat])
+          == Output { text, is_last: is_dawn or flyer.has_left }
         read.add(text)
       }
     }
@@ -304,7 +306,7 @@ fn wild_flock_night(kind: Kind, size: Int, seed: Int) -> List<(Int, Text)> {
   for _ in 0..size { state.call(edit tx, id, kind) }
   state.start(edit tx, id)
   for _ in 0..24 { state.play(edit tx, id, :rest) }
-  text = state.take_outbox(id).text
+  text = state.take_output(id).text
   List.filled_by(size, i => {
     name = "{kind.title}-{i + 1}"
     (listed_points(text, name), listed_moves(text, name)[..5].join(", "))

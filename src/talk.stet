@@ -5,19 +5,16 @@ import tasks
 import server/listener
 import ./command
 import ./narration
+import ./outbox { catch_up_interval, max_stall, reading_time, stuck_leaver_time }
 import ./player { Name, PlayerId }
 import ./roost { Shared }
 
 const max_line_size = 256
-const goodbye_time = 1s
-const poll_time = 100ms  // between looks at how much a client has yet to receive
-
-// A line that reaches a closed socket resets the connection, and what its sender has yet to read is
-// lost. So a client gets this long to read its last message, after any sign of progress.
-const reading_time = 1m
+const poll_time = 100ms  // between looks at how much of its last message a client has received
 
 pub const options: listener.Options = listener.Options {
   shutdown_timeout: 4s,
+  write_timeout: max_stall,
   close_wait: reading_time,
   files_per_connection: 0,
   memory_per_connection: 256 << 10,  // a full chart, a full outbox and a share of the cave
@@ -46,20 +43,20 @@ fn host_player(edit connection: listener.Connection) {
   tasks.cancel_when(
     () => converse(edit connection, guest.id),
     () => {
-      pace_entrance_news(socket, guest.id)
-      outwait_goodbye(guest.id)
+      pace_bulletins(socket, guest.id)
+      outwait_stuck_leaver(guest.id)
     },
   )
 }
 
 fn converse(edit connection: listener.Connection, id: PlayerId) {
   loop {
-    outbox = shared_state.change(Shared, (state, _) => state.take_outbox(id))
-    connection.send(outbox.text)
-    if outbox.is_last { return }
+    output = shared_state.change(Shared, (state, _) => state.take_output(id))
+    connection.send(output.text)
+    if output.is_last { return }
 
     connection.mark_idle()
-    line = read_line_or_news(edit connection, id) else continue
+    line = read_line_or_output(edit connection, id) else continue
 
     if not line.trim().is_empty() { obey(id, line.utf8_lossy()) }
   }
@@ -67,7 +64,7 @@ fn converse(edit connection: listener.Connection, id: PlayerId) {
 
 // Returns none if there's something to send first. A failed read doesn't cost the player a last
 // message that's already waiting, which may be the dawn.
-fn read_line_or_news(edit connection: listener.Connection, id: PlayerId) -> List<u8>? {
+fn read_line_or_output(edit connection: listener.Connection, id: PlayerId) -> List<u8>? {
   connection.read_line_or(
     max_line_size,
     roost.output_signal(id),
@@ -80,8 +77,8 @@ fn read_line_or_news(edit connection: listener.Connection, id: PlayerId) -> List
 
 // Runs while the player waits at the entrance. A flood there mustn't fill the system's buffers
 // either, or the dusk would be stuck behind it, and a write could stall for long enough to fail.
-fn pace_entrance_news(socket: net.ConnId, id: PlayerId) {
-  while tasks.sleep(poll_time) is :woke
+fn pace_bulletins(socket: net.ConnId, id: PlayerId) {
+  while tasks.sleep(catch_up_interval) is :woke
       and shared_state.read(Shared, state => state.is_waiting(id) and not state.is_leaving(id)) {
     if Net.unacked_bytes(socket) == 0 {
       shared_state.change(Shared, (state, tx) => state.catch_up(edit tx, id))
@@ -91,10 +88,10 @@ fn pace_entrance_news(socket: net.ConnId, id: PlayerId) {
 
 // `converse` can be stuck in a write to a client that isn't reading. If that player has quit or
 // fallen too far behind, rivals shouldn't have to wait for the write to time out.
-fn outwait_goodbye(id: PlayerId) {
+fn outwait_stuck_leaver(id: PlayerId) {
   is_leaving = roost.output_signal(id)
     .wait_until(forever, () => shared_state.read(Shared, state => state.is_leaving(id)))
-  if is_leaving { _ = tasks.sleep(goodbye_time) }
+  if is_leaving { _ = tasks.sleep(stuck_leaver_time) }
 }
 
 // The listener's `close_wait` follows this, and doesn't allow for a client that's still receiving.
@@ -111,7 +108,8 @@ fn ignore_input_while_receiving(socket: net.ConnId) {
   }
 }
 
-// Every reply goes through the outbox, so that it stays in order with the news of other players.
+// Every reply goes through the outbox, so that it stays in order with all else that the player is
+// told.
 fn obey(id: PlayerId, line: Str) {
   is_closing = roost.is_closing()
   shared_state.change(Shared, (state, tx) => {
