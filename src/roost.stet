@@ -4,12 +4,13 @@ import shared_state { SharedState, Table, Tx, Visitor }
 import tasks
 import server/listener
 import ./cave
+import ./entrance { Entrance }
 import ./game { Move }
 import ./narration
 import ./night { Message, Night }
 import ./outbox { Outbox, Output }
 import ./player { Name, Player, PlayerId }
-import ./turns { Rounds, max_birds, min_birds }
+import ./turns { Rounds }
 import ./wild { Kind }
 
 const output_added = tasks.Notify.new()
@@ -34,7 +35,7 @@ pub type Roost {
   next_night: Int = 0,
   clients: Table<PlayerId, Client> = Table(),  // A wild bird has none.
   nights: Table<NightId, Night> = Table(),
-  waiting: List<Player> = [],
+  entrance: Entrance = Entrance(),
 }
 
 fn Roost.visit_tables(edit self, edit visitor: Visitor) {
@@ -46,11 +47,9 @@ pub fn new(settings: Settings) -> SharedState<Roost> {
   shared_state.new(Roost { settings }, Roost.visit_tables)
 }
 
-// Adds a person to the flock that's gathering. Returns none if someone in it has that name, or if
-// it's "nobody", which would make "Nobody wins!" of a win.
+// Adds a person to the flock that's gathering. Returns none if the name isn't free.
 pub fn Roost.join(edit self, edit tx: Tx, name: Name) -> PlayerId? {
-  if name.equals_no_case_ascii("nobody") { return none }
-  if @waiting.any(other => other.name().equals_no_case_ascii(name)) { return none }
+  if not @entrance.is_free(name) { return none }
   id = @new_player_id()
   @clients.put(id, Client {})
   @tell(edit tx, id, narration.welcome(@settings.rounds, @settings.turn_time))
@@ -60,66 +59,20 @@ pub fn Roost.join(edit self, edit tx: Tx, name: Name) -> PlayerId? {
 
 pub fn Roost.call(edit self, edit tx: Tx, caller: PlayerId, kind: Kind) {
   if not @is_waiting(caller) { return @tell(edit tx, caller, narration.too_late) }
-  var number = 1
-  while @waiting.any(other => other.identity == :wild(kind, number)) { number += 1 }
   id = @new_player_id()
-  @arrive(edit tx, Player { id, identity: :wild(kind, number) }, caller)
+  @arrive(edit tx, Player { id, identity: @entrance.next_wild_bird(kind) }, caller)
 }
 
 pub fn Roost.shoo(edit self, edit tx: Tx, id: PlayerId) {
   if not @is_waiting(id) { return @tell(edit tx, id, narration.too_late) }
-  position = @waiting.find_last_where(other => other.is_wild())
-    else return @tell(edit tx, id, narration.no_wild_bird)
-  @depart(edit tx, position, id)
-}
-
-fn Roost.new_player_id(edit self) -> PlayerId {
-  @next_player += 1
-  PlayerId(@next_player - 1)
-}
-
-pub fn Roost.is_waiting(self, id: PlayerId) -> Bool { @clients.at(id).place is :waiting }
-
-fn Roost.arrive(edit self, edit tx: Tx, newcomer: Player, doer: PlayerId) {
-  @waiting.push(newcomer)
-  @tell_waiting(edit tx, narration.arrival(newcomer.name(), @waiting_names()), doer)
-  if @waiting.size == max_birds { @begin_night(edit tx) }
-}
-
-fn Roost.depart(edit self, edit tx: Tx, position: Size, doer: PlayerId) {
-  leaver = @waiting.remove(position)
-  @tell_waiting(edit tx, narration.departure(leaver.name(), @waiting_names()), doer)
-  if @waiting_people().is_empty() { @waiting.clear() }
-}
-
-fn Roost.waiting_names(self) -> List<Text> { @waiting.map(each => each.name()) }
-
-fn Roost.waiting_people(self) -> List<PlayerId> {
-  @waiting.filter(each => not each.is_wild()).map(each => each.id)
-}
-
-pub fn Roost.leave(edit self, edit tx: Tx, id: PlayerId) {
-  match @clients.at(id).place {
-    :waiting => {
-      position = @waiting.find_where(other => other.id == id) else panic("the player isn't waiting")
-      @depart(edit tx, position, id)
-    }
-    :playing(night_id) =>
-      @change_night(edit tx, night_id, night => night.leave(id, Clock.monotonic()))
-    :finished => {}
-  }
-
-  @clients.remove(id)
+  bird = @entrance.last_wild_bird() else return @tell(edit tx, id, narration.no_wild_bird)
+  @depart(edit tx, bird, id)
 }
 
 pub fn Roost.start(edit self, edit tx: Tx, id: PlayerId) {
-  if not @is_waiting(id) {
-    @tell(edit tx, id, narration.too_late)
-  } else if @waiting.size < min_birds {
-    @tell(edit tx, id, narration.no_rival)
-  } else {
-    @begin_night(edit tx)
-  }
+  if not @is_waiting(id) { return @tell(edit tx, id, narration.too_late) }
+  if not @entrance.has_rivals() { return @tell(edit tx, id, narration.no_rival) }
+  @begin_night(edit tx)
 }
 
 pub fn Roost.play(edit self, edit tx: Tx, id: PlayerId, move: Move) {
@@ -132,6 +85,17 @@ pub fn Roost.show_chart(edit self, edit tx: Tx, id: PlayerId) {
 
 pub fn Roost.show_ledges(edit self, edit tx: Tx, id: PlayerId) {
   @change_night_of(edit tx, id, night => night.show_ledges(id))
+}
+
+pub fn Roost.leave(edit self, edit tx: Tx, id: PlayerId) {
+  match @clients.at(id).place {
+    :waiting => @depart(edit tx, id, id)
+    :playing(night_id) =>
+      @change_night(edit tx, night_id, night => night.leave(id, Clock.monotonic()))
+    :finished => {}
+  }
+
+  @clients.remove(id)
 }
 
 // Whether a shutdown has begun to close connections. From then on, no move, time-out or departure
@@ -166,11 +130,38 @@ fn Roost.time_out(edit self, edit tx: Tx, night_id: NightId) {
   }
 }
 
+pub fn Roost.is_waiting(self, id: PlayerId) -> Bool { @clients.at(id).place is :waiting }
+
+fn Roost.new_player_id(edit self) -> PlayerId {
+  @next_player += 1
+  PlayerId(@next_player - 1)
+}
+
+fn Roost.arrive(edit self, edit tx: Tx, newcomer: Player, doer: PlayerId) {
+  announcement = @entrance.arrive(newcomer)
+  @tell_entrance(edit tx, announcement, doer)
+  if @entrance.is_full() { @begin_night(edit tx) }
+}
+
+fn Roost.depart(edit self, edit tx: Tx, leaver: PlayerId, doer: PlayerId) {
+  announcement = @entrance.depart(leaver)
+  @tell_entrance(edit tx, announcement, doer)
+}
+
+// To `doer`, this is the reply to a line. To the others, it's a bulletin.
+fn Roost.tell_entrance(edit self, edit tx: Tx, text: Str, doer: PlayerId) {
+  for id in @entrance.people() {
+    @change_outbox(edit tx, id, outbox => {
+      if id == doer { outbox.add(text) } else { outbox.add_bulletin(text) }
+    })
+  }
+}
+
 fn Roost.begin_night(edit self, edit tx: Tx) {
   night_id = NightId(@next_night)
   @next_night += 1
-  for id in @waiting_people() { @clients.at_to_edit(id).place = :playing(night_id) }
-  players = replace(edit @waiting, [])
+  for id in @entrance.people() { @clients.at_to_edit(id).place = :playing(night_id) }
+  players = @entrance.take_flock()
   seed = @settings.seed else Random.below(Int.max_value())
   @nights.put(night_id, Night(cave.generate(seed), players, @settings.rounds, Clock.monotonic()))
   @carry_on(edit tx, night_id)
@@ -207,15 +198,6 @@ fn Roost.deliver(edit self, edit tx: Tx, night_id: NightId, message: Message) {
     @change_outbox(edit tx, message.to, outbox => outbox.end_with_whole(message.text))
   } else {
     @tell_last(edit tx, message.to, message.text)
-  }
-}
-
-// To `doer`, this is the reply to a line. To the others, it's a bulletin.
-fn Roost.tell_waiting(edit self, edit tx: Tx, text: Str, doer: PlayerId) {
-  for id in @waiting_people() {
-    @change_outbox(edit tx, id, outbox => {
-      if id == doer { outbox.add(text) } else { outbox.add_bulletin(text) }
-    })
   }
 }
 

@@ -4,6 +4,7 @@ import ./dawns { listed_moves, listed_points }
 import ./outbox { max_backlog }
 import ./reader { move_from_words }
 import ./referee { Referee }
+import ./turns { max_birds }
 
 type Who = Int where 0 <= it < 7
 
@@ -120,7 +121,7 @@ test "whatever players do, in any order, nothing is kept once they've all gone" 
   }
 
   for id in online { state.leave(edit tx, id) }
-  expect state.clients.is_empty() and state.nights.is_empty() and state.waiting.is_empty()
+  expect state.clients.is_empty() and state.nights.is_empty() and state.entrance == Entrance()
 }
 
 // Slow readers
