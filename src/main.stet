@@ -6,6 +6,7 @@ import tasks
 import server/listener
 import ./roost { Shared }
 import ./talk
+import ./timekeeping
 import ./turns { Rounds }
 
 type TurnTime = Duration where it >= 1s
@@ -28,7 +29,7 @@ fn main() {
       port => Console.line("listening on {address.line_with_port(port)}"),
       connection => talk.handle_connection(edit connection),
       talk.send_goodbye,
-      background: roost.keep_time,
+      background: timekeeping.keep_time,
     )
     if not has_listened { tasks.quit(1) }
   }

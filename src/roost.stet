@@ -1,5 +1,6 @@
-// The state that all connections share: the flock that's gathering, the nights under way, and what
-// each player has yet to be sent. A change runs on a draft, so one that panics changes nothing.
+// The state that all connections share: the entrance, the nights under way, and each person's
+// outbox. It takes a command to the entrance or to a night, and their words to the outboxes. A
+// change runs on a draft, so one that panics changes nothing.
 import shared_state { SharedState, Table, Tx, Visitor }
 import tasks
 import server/listener
@@ -14,11 +15,6 @@ import ./turns { Rounds }
 import ./wild { Kind }
 
 const output_added = tasks.Notify.new()
-
-// A turn may run a second over its time. `grace` lets its prompt reach the player, so that it never
-// seems short, and what's left after a tick is for the work of ending a crowd's turns.
-const grace = 200ms
-const tick = 50ms
 
 pub shared port Shared = SharedState<Roost>
 
@@ -46,6 +42,11 @@ fn Roost.visit_tables(edit self, edit visitor: Visitor) {
 pub fn new(settings: Settings) -> SharedState<Roost> {
   shared_state.new(Roost { settings }, Roost.visit_tables)
 }
+
+// Whether a shutdown has begun to close connections. From then on, no move, time-out or departure
+// may end a turn, since the dawn that it brought would reach only those who were still connected.
+// Ask just before the change, with no wait between.
+pub fn is_closing() -> Bool { listener.is_draining() }
 
 // Adds a person to the flock that's gathering. Returns none if the name isn't free.
 pub fn Roost.join(edit self, edit tx: Tx, name: Name) -> PlayerId? {
@@ -98,32 +99,12 @@ pub fn Roost.leave(edit self, edit tx: Tx, id: PlayerId) {
   @clients.remove(id)
 }
 
-// Whether a shutdown has begun to close connections. From then on, no move, time-out or departure
-// may end a turn, since the dawn that it brought would reach only those who were still connected.
-// Ask just before the change, with no wait between.
-pub fn is_closing() -> Bool { listener.is_draining() }
-
-// Runs until the server stops, and ends the turns that have taken too long.
-pub fn keep_time() {
-  while tasks.sleep(tick) is :woke {
-    late = shared_state.read(Shared, state => state.late_nights(Clock.monotonic() - grace))
-    for night_id in late {
-      tasks.isolated(() => {
-        if is_closing() { return }
-        shared_state.change(Shared, (state, tx) => state.time_out(edit tx, night_id))
-      }) catch why {
-        Log.line("couldn't end a late turn: {why}")
-      }
-    }
-  }
-}
-
-fn Roost.late_nights(self, now: MonotonicTime) -> List<NightId> {
+pub fn Roost.late_nights(self, now: MonotonicTime) -> List<NightId> {
   @nights.keys_where((_, night) => night.is_late(@settings.turn_time, now))
 }
 
 // This looks at the time again, since the player may have moved after the night was found late.
-fn Roost.time_out(edit self, edit tx: Tx, night_id: NightId) {
+pub fn Roost.time_out(edit self, edit tx: Tx, night_id: NightId) {
   now = Clock.monotonic()
   if @nights.get(night_id) is some(night) and night.is_late(@settings.turn_time, now) {
     @change_night(edit tx, night_id, late => late.time_out(now))
