@@ -8,7 +8,7 @@ import ./flight { Flight, cut_into_flights, fly, follows }
 import ./game { Game }
 import ./grid { Direction, Spot, ends_at }
 import ./paths { Passages, is_open_way, shortest_routes }
-import ./picture { View }
+import ./view { View }
 
 // `worth` is none if the chart shows `?`, and `offset` is where the ledge lies from the bird. The
 // route is empty if the bird is on the ledge, and none if the chart shows no way there.

@@ -1,7 +1,7 @@
 import ./bird { Bird }
 import ./chart { Chart }
 import ./drawings { at }
-import ./picture { view_of }
+import ./view { view_of }
 
 // The rows are a chart, one character to a spot. `@` is the bird on a passage, and `A` is a nest.
 fn ledges_on(rows: [Str]) -> List<Ledge> {

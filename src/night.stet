@@ -12,13 +12,14 @@ import ./ledges { free_ledges, shown_is_true }
 import ./narration { narrate }
 import ./news { News, Setting, is_heard, is_move_news, is_report, is_turn_news }
 import ./paths { Passages, is_within, within_more }
-import ./picture { chart_alike, draw_whole_cave, same_picture, same_view, view_of }
+import ./picture { draw_whole_cave, same_picture }
 import ./player { Player, PlayerId }
 import ./score { nests_worth, score_of, standings }
 import ./sound {
   Bearing, Click, arrives_from, echoes, is_in_scrap, is_open_ahead, is_wall_distance,
 }
 import ./turns { Rounds, Turns, one_bird_left, one_turn_passed }
+import ./view { chart_alike, same_view, view_of }
 import ./wild { Kind, choose_move }
 
 // A player who misses this many turns in a row is taken out of the game.

@@ -5,7 +5,7 @@ import ./cave { Worth }
 import ./chart { Mark }
 import ./game { Move }
 import ./grid { Spot }
-import ./picture { View }
+import ./view { View }
 import ./wild { choose_move }
 
 // The words end with the news that it's this bird's turn.

@@ -6,9 +6,9 @@ import ./flight { Route, max_flight }
 import ./game { Move }
 import ./grid { Direction, Spot }
 import ./paths { distances }
-import ./picture { View }
 import ./score { scoring_nests }
 import ./sound { Click }
+import ./view { View }
 
 pub table Kind | title: Str | click: Click {
   bold         | "Bold"     | :loud

@@ -1,8 +1,8 @@
 import ./cave as caves { Cave }
 import ./drawings { draw_cave }
 import ./game { Game }
-import ./picture { view_of }
 import ./score { score_of }
+import ./view { view_of }
 
 // A wild bird's moves and points, against a rival who only rests.
 fn play_alone(kind: Kind, cave: Cave, rounds: Int) -> (List<Move>, Int) {
