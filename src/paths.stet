@@ -172,7 +172,7 @@ fn record(edit reached: Map<Spot, Size>, wave: Set<Spot>, steps: Size) {
 }
 
 // A shortest route to each spot that can be reached. Where routes are equally short, each step
-// prefers north, then east, south and west.
+// prefers north, then east, south and west, starting with the first. `ledges` lists these.
 pub fn shortest_routes(passages: Passages, from: Spot) -> Map<Spot, List<Direction>> {
   require passages.has(from)
   claim every spot, route in result { is_open_way(passages, from, route, spot) }
@@ -196,4 +196,23 @@ pub fn shortest_routes(passages: Passages, from: Spot) -> Map<Spot, List<Directi
   }
 
   routes
+}
+
+// A shortest route to the goal, traced back through what `distances` found. Wild birds fly these.
+// Ties go to north, east, south and west as above, but starting with the last step. So the two
+// functions can give different routes, and swapping them would change how wild birds play.
+pub fn retraced_route(steps_to: Map<Spot, Size>, goal: Spot) -> List<Direction> {
+  var spot = goal, backward = List<Direction>()
+  for steps in reverse 0..steps_to[goal] {
+    direction = Direction.all.first_where(each => steps_to.get(step_back(spot, each)) == steps)
+      else panic("a shortest path comes through a neighbor")
+    backward.push(direction)
+    spot = step_back(spot, direction)
+  }
+
+  backward.reversed()
+}
+
+fn step_back(spot: Spot, direction: Direction) -> Spot {
+  Spot { x: spot.x - direction.dx, y: spot.y - direction.dy }
 }

@@ -47,3 +47,17 @@ test "of routes that are equally short, each step prefers north, then east, sout
   )
   expect route_between(["...", ".#.", "..."], from, to) == route
 }
+
+test "a route that's traced back has the same preferences, but for its last step first" {
+  (from, to, route) = each(
+    ((0, 2), (2, 0), "eenn"),
+    ((0, 0), (2, 2), "ssee"),
+    ((2, 0), (0, 2), "wwss"),
+    ((2, 2), (0, 0), "wwnn"),
+    ((0, 1), (2, 1), "seen"),
+    ((1, 0), (1, 2), "wsse"),
+  )
+  steps_to = distances(passages_of(["...", ".#.", "..."]), Spot { x: from.0, y: from.1 }, 4)
+  traced = retraced_route(steps_to, Spot { x: to.0, y: to.1 })
+  expect traced.map(step => step.letter).utf8_lossy() == route
+}

@@ -2,10 +2,10 @@
 // between turns, so a wild bird goes only by what a person in its seat would have read.
 import ./cave { Worth }
 import ./chart { Mark }
-import ./flight { Route, max_flight }
+import ./flight { max_flight }
 import ./game { Move }
 import ./grid { Direction, Spot }
-import ./paths { distances }
+import ./paths { distances, retraced_route }
 import ./score { scoring_nests }
 import ./sound { Click }
 import ./view { View }
@@ -69,7 +69,8 @@ pub fn choose_move(kind: Kind, number: Int, view: View, nests: [Worth], turns_le
     }
   }
 
-  if goal == view.here { move_there } else { :fly(route_toward(goal, steps_to)) }
+  if goal == view.here { return move_there }
+  :fly(retraced_route(steps_to, goal).first_items(max_flight))
 }
 
 // This is over 1 on the side of the entrance that the bird leans toward, and under 1 on the other.
@@ -102,21 +103,4 @@ fn prospects_at(kind: Kind, view: View, spot: Spot, depth: Size) -> List<Prospec
   }
 
   prospects
-}
-
-// As much of a shortest path to the goal as fits in one flight.
-fn route_toward(goal: Spot, steps_to: Map<Spot, Size>) -> Route {
-  var spot = goal, backward = List<Direction>()
-  for steps in reverse 0..steps_to[goal] {
-    direction = Direction.all.first_where(each => steps_to.get(step_back(spot, each)) == steps)
-      else panic("a shortest path comes through a neighbor")
-    backward.push(direction)
-    spot = step_back(spot, direction)
-  }
-
-  backward.reversed().first_items(max_flight)
-}
-
-fn step_back(spot: Spot, direction: Direction) -> Spot {
-  Spot { x: spot.x - direction.dx, y: spot.y - direction.dy }
 }
