@@ -2,7 +2,7 @@
 import ./cave { Cave, Worth }
 import ./grid { Spot }
 
-// A bird's place in the order of turns, from 0.
+// A bird's number in its flock, from 0 in order of arrival. turns.stet says which seat moves when.
 pub type Seat = Size
 
 // Whose nest is on each ledge that has one.

@@ -241,6 +241,16 @@ pub fn rival_looks(edit a: Night, b: Night, me: Seat, id: PlayerId) -> ProofOnly
   proof_only(not is_case or look_alike(a, b, me))
 }
 
+// Nor that a rival asked for the ledges.
+pub fn rival_lists_ledges(edit a: Night, b: Night, me: Seat, id: PlayerId) -> ProofOnly<Bool> {
+  claim result
+
+  rival = a.seat_of(id)
+  spec is_case = look_alike(a, b, me) and rival != me
+  a.show_ledges(id)
+  proof_only(not is_case or look_alike(a, b, me))
+}
+
 // Looking at my chart tells me nothing new.
 pub fn i_look(edit a: Night, edit b: Night, id: PlayerId) -> ProofOnly<Bool> {
   claim result
@@ -258,16 +268,6 @@ pub fn i_look(edit a: Night, edit b: Night, id: PlayerId) -> ProofOnly<Bool> {
   }
 
   proof_only(not look_alike(old_a, old_b, me) or look_alike(a, b, me))
-}
-
-// Nor that a rival asked for the ledges.
-pub fn rival_lists_ledges(edit a: Night, b: Night, me: Seat, id: PlayerId) -> ProofOnly<Bool> {
-  claim result
-
-  rival = a.seat_of(id)
-  spec is_case = look_alike(a, b, me) and rival != me
-  a.show_ledges(id)
-  proof_only(not is_case or look_alike(a, b, me))
 }
 
 // My list of ledges tells me nothing new, such as a shorter way or a nest that I haven't found.

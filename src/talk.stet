@@ -108,8 +108,7 @@ fn ignore_input_while_receiving(socket: net.ConnId) {
   }
 }
 
-// Every reply goes through the outbox, so that it stays in order with all else that the player is
-// told.
+// Every reply goes through the outbox, so that it stays in order with the rest.
 fn obey(id: PlayerId, line: Str) {
   is_closing = roost.is_closing()
   shared_state.change(Shared, (state, tx) => {

@@ -14,15 +14,15 @@ fn strangers_come_and_go(count: Int) {
   }
 }
 
-// Strangers come and go until `reader`, who is waiting too, has read this much news of them.
+// Strangers come and go until `reader`, who is waiting too, has read this much of them.
 fn crowd_the_entrance(reader: Str, size: Size) -> Text {
-  var news = ""
-  while news.size < size {
+  var bulletins = ""
+  while bulletins.size < size {
     strangers_come_and_go(20)
-    news.add(receive(reader))
+    bulletins.add(receive(reader))
   }
 
-  news
+  bulletins
 }
 
 test "a player who pauses, but is under 64 KB behind, stays and misses nothing" with scenarios {
@@ -30,10 +30,10 @@ test "a player who pauses, but is under 64 KB behind, stays and misses nothing" 
   with_server(() => {
     gather(["ann", "bo"])
     _ = write_bytes("ann", "help\n".repeat(unread), 0s)
-    news = crowd_the_entrance("bo", 56 << 10)
+    bulletins = crowd_the_entrance("bo", 56 << 10)
     wait(45s)
     read = receive("ann")
-    expect read.count(help()) == unread and read.replace(help(), "") == news
+    expect read.count(help()) == unread and read.replace(help(), "") == bulletins
     expect send("bo", "start\n").ends_with("Waiting for ann.\n")
   })
 }
@@ -59,7 +59,7 @@ test "a player who has read nothing for a minute of a flood isn't given a seat" 
   })
 }
 
-// These leave the server waiting for a line, or stuck in a reply, in news or in the goodbye.
+// These leave the server waiting for a line, or stuck in a reply, in a bulletin or in the goodbye.
 test "a player who will be told nothing more leaves, wherever the connection is stuck"
     with scenarios {
   lines = each("", filler(), "help\n".repeat(helps_held + 2), "help\n".repeat(500))
@@ -68,9 +68,9 @@ test "a player who will be told nothing more leaves, wherever the connection is 
     gather(["ann", "bo"])
     _ = write_bytes("ann", lines + ending, 0s)
     is_quit_read = ending.starts_with("quit") and lines.count("help") <= helps_held
-    news = crowd_the_entrance("bo", if is_quit_read { 0 } else { 130 << 10 })
+    bulletins = crowd_the_entrance("bo", if is_quit_read { 0 } else { 130 << 10 })
     wait(if is_quit_read { 2s } else { 1m })
-    expect (news + receive("bo")).count("ann leaves.") == 1
+    expect (bulletins + receive("bo")).count("ann leaves.") == 1
     expect send("new ann", "ann\n").contains("ann arrives. At the entrance: bo, ann.\n")
   })
 }
@@ -120,7 +120,7 @@ test "a dawn that's waiting for me isn't lost to a line that's too long" with sc
   })
 }
 
-// A count of events, from a few to several times the 64 KB of news that a connection holds.
+// A count of events, from a few to several times the 64 KB of bulletins that a connection holds.
 table Crowding | count: Int {
   slight       | 2
   heavy        | 300
@@ -148,9 +148,9 @@ fn visit_by(name: Str) -> Text {
 fn at_the_entrance(step: AtTheEntrance) -> (Text, Text) {
   match step {
     :mal_calls_and_shoos(crowding) => {
-      news = visit_by("Bold-1").repeat(crowding.count)
-      expect send("Mal", "call\nshoo\n".repeat(crowding.count)).ends_with(news)
-      ("", news)
+      bulletins = visit_by("Bold-1").repeat(crowding.count)
+      expect send("Mal", "call\nshoo\n".repeat(crowding.count)).ends_with(bulletins)
+      ("", bulletins)
     }
     :strangers_come_and_go(crowding) => {
       strangers_come_and_go(crowding.count / 2)
@@ -167,10 +167,11 @@ fn at_the_entrance(step: AtTheEntrance) -> (Text, Text) {
   }
 }
 
-fn without_news_of_others(text: Str) -> List<Text> {
+fn without_bulletins(text: Str) -> List<Text> {
   text.lines().filter_map(line => {
-    is_news = ["Bold-1 ", "AStrangerPassing ", "Type `start`"].any(start => line.starts_with(start))
-    if is_news { none } else { some(copy line) }
+    is_bulletin =
+      ["Bold-1 ", "AStrangerPassing ", "Type `start`"].any(start => line.starts_with(start))
+    if is_bulletin { none } else { some(copy line) }
   })
 }
 
@@ -208,7 +209,7 @@ test "whatever others do at the entrance, I keep my place, and lose nothing but 
         "Round 1 of 4. Your turn, with a score of 0.",
       ]
     expect is_started_at_once or before == read
-    expect without_news_of_others(before) == without_news_of_others(owed)
+    expect without_bulletins(before) == without_bulletins(owed)
     expect last_list(before) == last_list(owed)
     if owed.size <= 64 << 10 { expect before == owed }
     expect send("Ann", "rest\n").starts_with("You rest.")
