@@ -62,12 +62,7 @@ pub spec fn are_distances(
   from: Spot,
   range: Size,
 ) -> Bool {
-  (every spot: Spot { found.has(spot) == is_within(passages, from, spot, range) })
-    and (every spot, steps in found {
-      steps <= range
-        and is_within(passages, from, spot, steps)
-        and not is_within(passages, from, spot, steps - 1)
-    })
+  (every spot, steps in found { steps <= range and is_distance(passages, from, spot, steps) })
     and every spot: Spot {
       every limit in 0..=range {
         is_within(passages, from, spot, limit)

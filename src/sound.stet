@@ -24,20 +24,6 @@ pub spec fn echoes(passages: Passages, caller: Spot, click: Click, spot: Spot) -
   }
 }
 
-// Whether the click can pass by the spot, and still be in range when it gets to the listener.
-pub spec fn carries(
-  passages: Passages,
-  caller: Spot,
-  click: Click,
-  listener: Spot,
-  spot: Spot,
-) -> Bool {
-  any steps in 0..=click.range {
-    is_within(passages, caller, spot, steps)
-      and is_within(passages, listener, spot, click.range - steps)
-  }
-}
-
 // Whether the spot is in the last 4 steps of a shortest path that the click takes to the listener.
 pub spec fn is_last_stretch(
   passages: Passages,
@@ -129,7 +115,12 @@ pub fn echo(passages: Passages, caller: Spot, click: Click) -> Set<Spot> {
   require passages.has(caller)
   claim every spot: Spot { result.has(spot) == echoes(passages, caller, click, spot) }
 
-  beside(Set.of(distances(passages, caller, click.echo_reach() - 1).keys()))
+  near = distances(passages, caller, click.echo_reach() - 1)
+  prove every via: Spot {
+    near.has(via) == is_within(passages, caller, via, click.range / 2 - 1)
+  }
+
+  beside(Set.of(near.keys()))
 }
 
 // How many steps the caller could fly straight on, or none if the wall there is too far to echo.
@@ -173,10 +164,6 @@ pub fn overhear(
   require cave.passages.has(caller), cave.passages.has(listener)
   proved require are_distances(from_caller, cave.passages, caller, click.range)
   claim (result is not none) == is_within(cave.passages, caller, listener, click.range)
-  claim if result is some(hearing) {
-    every spot in hearing.scrap { carries(cave.passages, caller, click, listener, spot) }
-  }
-
   claim if result is some(hearing) {
     every spot: Spot {
       hearing.scrap.has(spot) == is_in_scrap(cave, caller, click, listener, spot)
