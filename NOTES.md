@@ -26,7 +26,7 @@
 ### The entrance
 - There's one entrance, open to all, and anyone there may `start`, `call` or `shoo`. So a stranger can begin my night or send away the bird that I called, and one person can take several seats.
 - A wild bird takes the lowest number that's free for its kind in its flock. They all go when the last person leaves the entrance.
-- Seats go by order of arrival, and so do the letters and the order of names at dusk and among ties at dawn.
+- The letters go by seat, and so does the order of names at dusk and among ties at dawn.
 
 ### The night
 - Birds don't block or sense each other, and may share a spot. A bird that's on a ledge notices a rival nesting there.

@@ -1,98 +1,120 @@
 # Clicks in the Cave
 
-A race through an unseen cave for two to five players, over plain TCP. You're a swiftlet. Click to
-chart the passages, fly to the best ledges, and nest before a rival does. But every click that shows
-you the walls also tells the rivals nearby something.
+This is the server for a game of two to five players, who connect over plain TCP and type their
+moves. You're a swiftlet in a cave that you can't see. You click to chart the passages, fly to the
+best ledges, and try to nest before a rival does. But every click that shows you the walls also
+tells the rivals nearby something. If you're alone, the server can play your rivals.
 
-## Running it
+## A first night
+
+Build the server and start it. These options give a short night in a known cave.
 
     stet build
-    tmp/main --listen 127.0.0.1:9000
+    tmp/main --listen 127.0.0.1:9000 --seed 7 --rounds 5
 
-Each player connects with any line client, such as `nc 127.0.0.1 9000`, and types a name. Anyone who
-is waiting may type `start` once there are two, and a fifth arrival starts the night at once. Those
-who come later gather for another night, which runs alongside. To play alone, `call` a wild bird.
+In another terminal, connect with any line client, such as `nc 127.0.0.1 9000`. Type the lines that
+are marked with `>` here, without the mark. `[...]` stands for text that's left out.
 
-| Option | Default | |
+    Clicks in the Cave. What is your name?
+    > Ann
+    [...]
+    Waiting for a rival. Type `call` for a wild one.
+    > call
+    Bold-1 arrives. At the entrance: Ann, Bold-1.
+    Type `start` to begin, or wait for more birds.
+    > start
+    Dusk. You're at the entrance, in the dark. The flock: Ann (A), Bold-1 (B).
+    Round 1 of 5. Your turn, with a score of 0.
+    > fly sswsss
+    You fly 6 steps.
+    [...]
+    You hear Bold-1's loud click, from the north.
+    [...]
+    Round 2 of 5. Your turn, with a score of 0.
+    > soft
+    Steps to the wall: north too far to tell, east 1, south too far to tell, west 0.
+            . ^
+          . . .
+          ##. . ##
+          ##. ##
+          ##. ##
+        ####@ 3 ##
+      ##. 5 . . ##
+      ##. . . . . ##
+        . . . . ##
+          . . 3
+            .
+    Round 3 of 5. Your turn, with a score of 0.
+    > ledges
+    Worth 3 (1 east), 1 step: fly e.
+    Worth 5 (1 west, 1 south), 2 steps: fly sw.
+    Worth 3 (1 east, 4 south), 5 steps: fly essss.
+    > fly sw
+    You fly 2 steps.
+    [...]
+    You're on a free ledge worth 5.
+    Round 4 of 5. Your turn, with a score of 0.
+    > nest
+    You build a nest worth 5.
+    [...]
+    Round 5 of 5. Your turn, with a score of 5.
+    > rest
+    You rest.
+    [...]
+    Dawn. Light fills the cave.
+    [...]
+    Bold-1 played: loud, fly eeenee, fly eeeee, nest, rest.
+    Ann (A): 5
+    Bold-1 (B): 2
+    Ann wins!
+
+The connection then closes. The server goes on until you stop it, and takes these options.
+
+| Option | Default | What it sets |
 |-|-|-|
-| `--rounds N` | 24 | how many turns each bird gets before dawn, up to 1000 |
-| `--turn-time TIME` | 60s | how long a player has for a turn |
-| `--seed N` | none | gives every night the same cave, for practice |
+| `--listen HOST:PORT` | required | where players connect |
+| `--rounds N` | 24 | how many turns each bird gets before dawn, from 1 to 1000 |
+| `--turn-time TIME` | 60s | how long a player has for a turn, which is at least 1s |
+| `--seed N` | none | one cave for every night, for practice |
 
-Don't use `--seed` for a contest: the map from one dawn gives away every night on that server.
+Don't use `--seed` for a contest, since the map from one dawn gives away every night on that server.
 
 ## Playing
 
-Odd rounds run from the first seat to the last, and even rounds run back, so the bird that ends one
-round begins the next.
+Each player connects, types a name, and waits at the entrance. Anyone who is waiting may type
+`start` once there are two, and a fifth arrival starts the night at once. Those who come later
+gather for another night, which runs alongside.
 
-On your turn, do one of these. `chart`, `ledges`, `help` and `quit` work on anyone's turn, and cost
-no turn.
+Seats go by order of arrival. Odd rounds run from the first seat to the last, and even rounds run
+back, so the bird that ends one round begins the next. On your turn, make one of these moves.
 
 | Move | What it does |
 |-|-|
-| `fly e3 n2` | Flies a route of up to 6 steps, silently, and charts what you touch. Rock stops you. |
-| `soft` | Charts 5 steps around you, with each ledge's worth and nest. It's heard 10 steps away. |
-| `loud` | Charts 11 steps around you, but shows new ledges only as `?`. It's heard 22 steps away. |
-| `nest` | Builds on the ledge that you're on, if it's free. |
-| `rest` | Does nothing. |
+| `fly e3 n2` | You fly a route of up to 6 steps, silently, and chart what you touch. Rock stops you. |
+| `soft` | You chart 5 steps around you, with each ledge's worth and nest. It's heard 10 steps away. |
+| `loud` | You chart 11 steps around you, but new ledges show only as `?`. It's heard 22 steps away. |
+| `nest` | You build on the ledge that you're on, if it's free. |
+| `rest` | You do nothing. |
 
-Steps are counted along open passages, so a thin wall can hide you. A rival who hears you learns the
-side that the sound came from, the last 4 steps of its way, and any ledges within 5 steps of you
-whose echo reaches that far. Ledges are worth 1 to 9, and tend to be better further in. At dawn the
-whole cave is shown, and each bird scores its best three nests.
+`chart`, `ledges`, `help` and `quit` work on anyone's turn, and cost no turn. If you run out of
+time you rest, and the third miss in a row ends your connection.
 
-With `--seed 3`, the first player's `soft` gives this:
+On a chart, `@` is you, `.` is a passage, `##` is rock and `^` is the entrance. A ledge is shown by
+its worth, or by `?` if you don't know that, and `A` to `E` are the birds' nests. North is up, and
+what's blank is unknown.
 
-    Steps to the wall: north 1, east 2, south 2, west too far to tell.
-              ##  ####
-            ##. ##. . ##
-        ####. . . . . ##
-      . . . . . @ . . ##
-        ########. . . . .
-              ##. . ####
-                ##. ##
-                  .
+Steps are counted along open passages, so a thin wall can hide you. A rival who hears you gets a
+bearing, which is the side that the sound came from. It also gets a scrap of map, with the last 4
+steps of the sound's way, and any ledges within 5 steps of you whose echo reaches that far.
 
-`@` is you, `.` a passage, `##` rock, `^` the entrance, `?` a ledge, a digit a ledge's worth, and
-`A` to `E` a bird's nest. North is up, and what's blank is unknown.
+`ledges` counts the dots for you. It lists the ledges that your chart shows as free, nearest first.
+Each comes with where it lies from you, and with the shortest route on your chart, cut into flights,
+or else "no route". It knows only what your chart does, so a ledge that a rival takes is listed
+until you find the nest. The help warns of this.
 
-`ledges` counts the dots for you. It lists the ledges that your chart shows as free, nearest first,
-each with where it lies from you and the shortest route on your chart, cut into flights:
-
-    Worth 3 (here).
-    Worth ? (7 east, 1 north), 8 steps: fly eeenee, fly ee.
-    Worth ? (5 south), no route.
-
-It knows only what your chart does, so a ledge that a rival takes is listed until you find the nest.
-The help warns of this.
-
-## On a slow connection, or a crowded server
-
-If others flood the entrance, you keep your place, and are spared the news that's out of date.
-
-A player who runs out of time rests, and the third miss in a row ends that player's connection.
-**A turn never waits for its player to read.** So if you read too slowly, you can miss three turns
-and be dropped, after a flood as at any other time. With `--turn-time 5s`, that has been seen after
-a flood at 4 KB a second, and not at 8 KB a second.
-
-After dawn, whatever you type is ignored, and the connection closes right after the verdict. The
-server can't tell how far you've read, only how much your system has taken. So it waits while that
-goes on, and **the limit is a minute in which your system takes nothing.** After that, you may lose
-the rest. With a buffer of 128 KB, that can happen if you read under 2 KB a second. Stopping the
-server cuts the wait to 4 seconds, and a full server may end it once your system has all the text.
-
-A turn that runs out ends within a second of its limit, and never before. As measured on one core,
-with four wild birds in each night:
-
-| Nights at once | At most this late |
-|-|-|
-| 1,000 whose people are silent from dusk | 0.3 s |
-| 10,000 of those | 0.5 s |
-| 500 that all run out in the same instant, well into the night | 0.8 s |
-| 1,000 of those | 1.4 s |
-
-So the second holds for 1,000 silent nights, and for 500 in the worst case that was found.
+Ledges are worth 1 to 9, and tend to be better further in. At dawn the whole cave is shown, and each
+bird scores its best three nests. The top score wins, and birds that tie share the win. If nobody
+nested, nobody wins.
 
 ## Wild birds
 
@@ -108,9 +130,35 @@ a bold one averages 20.7 points and a shy one 18.3.
 
 Birds of one kind spread out: the second leans west, the third south and the fourth east. On those
 seeds, four bold birds average 72.1 points between them and four shy ones 63.8, and none scores 0 in
-more than 2 nights. At dawn, each one's moves are listed as you could have typed them:
+more than 2 nights. At dawn, each one's moves are listed as you could have typed them, as Bold-1's
+are in the night above.
 
-    Bold-1 played: loud, fly eeseee, fly es, nest.
+## On a slow connection, or a crowded server
+
+If others flood the entrance, you keep your place, and are spared the comings and goings that are
+out of date.
+
+**A turn never waits for its player to read.** So if you read too slowly, you can miss three turns
+and be dropped, after a flood as at any other time. With `--turn-time 5s`, that has been seen after
+a flood at 4 KB a second, and not at 8 KB a second.
+
+After dawn, whatever you type is ignored, and the connection closes right after the verdict. The
+server can't tell how far you've read, only how much your system has taken. So it waits while that
+goes on, and **the limit is a minute in which your system takes nothing.** After that, you may lose
+the rest. With a buffer of 128 KB, that can happen if you read under 2 KB a second. Stopping the
+server cuts the wait to 4 seconds, and a full server may end it once your system has all the text.
+
+A turn that runs out ends within a second of its limit, and never before. These delays were measured
+on one core, with four wild birds in each night.
+
+| Nights at once | At most this late |
+|-|-|
+| 1,000 whose people are silent from dusk | 0.3 s |
+| 10,000 of those | 0.5 s |
+| 500 that all run out in the same instant, well into the night | 0.8 s |
+| 1,000 of those | 1.4 s |
+
+So the second holds for 1,000 silent nights, and for 500 in the worst case that was found.
 
 ## What's proved
 
