@@ -160,9 +160,19 @@ on one core, with four wild birds in each night.
 
 So the second holds for 1,000 silent nights, and for 500 in the worst case that was found.
 
-## What's proved
+## What's proved, and what's only tested
 
-The cave and its sounds:
+The compiler has proved that the game is fair in these ways, in any cave and whatever the players
+do. Every ledge can be reached. You hear a click only if it can get to you through open passages,
+and your chart holds only what you've heard or touched. Nobody moves out of turn, flies through rock
+or takes your nest, and your score is your three best nests. Until dawn, a rival who can't hear you
+is told nothing of where you've been, except by finding your nests. A wild bird chooses its move
+without seeing the cave or anyone else's chart.
+
+The proofs are about the rules, and about who is told what. The connections, the clock and the
+wording are only tested. The lists below say exactly what's proved, and the gaps come after them.
+
+### The cave and its sounds
 
 - Every ledge of every cave that's dug is reachable from the entrance.
 - A rival hears a click exactly when there's a path to it through open passages, no longer than the
@@ -173,12 +183,12 @@ The cave and its sounds:
   and changes no other. No mark is rubbed out or fades to `?`. Every mark is true, though a ledge
   may since have been taken, unless it's the one that you're on.
 
-Moves, turns and scores:
+### Moves, turns and scores
 
 - A bird moves only by its own flight, which follows its route until the first rock.
 - A move is refused only out of turn, or for a nest that isn't on a free ledge. A refused move, or a
   look at your chart or your list of ledges, changes nothing in the game, and no rival is told of
-  it. It buys no time either, though that's proved only in part (see the gap below).
+  it. It buys no time either, though that's proved only in part (see "The gaps").
 - Each ledge that `ledges` lists is where it's said to be, and any worth that's given is true. If
   you fly the flights of a listed route, you end on that ledge in that many steps, and never bump
   into rock.
@@ -189,7 +199,7 @@ Moves, turns and scores:
 - A score is its bird's three best nests. The standings list every bird once, best first. The
   winners are the birds with the top score, unless nobody nested.
 
-What a player is sent:
+### What a player is sent
 
 - After a move, the mover gets a true report and its own chart. A rival who heard it gets a bearing,
   and its own chart if that changed. Each player who's present is then told whose turn it is, or
@@ -207,7 +217,7 @@ What a player is sent:
   - after anyone looks at a chart, lists ledges, leaves or runs out of time, or a rival's move is
     refused
 
-Wild birds:
+### What wild birds do
 
 - The rules above hold for a move whether a person or a wild bird makes it.
 - The move that a wild bird chooses depends only on its name (its kind and number), the round, the
@@ -217,6 +227,8 @@ Wild birds:
   no bird out of the night and costs no person a turn, and the next turn's time starts afresh.
 - A night is over just when every bird that stayed has had all its turns, or no person is left.
 - Each move of a wild bird is recorded for dawn, in order, and no move of a person's is.
+
+### The gaps
 
 Several rules in these lists share a gap. After anything happens in a night, the server plays any
 wild birds' turns that have come. It's only tested that this step plays the moves that they chose
@@ -234,7 +246,8 @@ long a rival takes over a turn. These too are only tested:
   shortest route on your chart whenever there is one
 - that a cave has enough ledges, with better ones further in, and that each night gets a new one
 - that a late turn is ended when its time is up and no sooner, even in a crowd, so that dawn does come
-- that a flood at the entrance costs you only old news, and that typing after dawn costs you nothing
+- that a flood at the entrance costs you only old comings and goings, and that typing after dawn
+  costs you nothing
 - that a night ends alike for all who are in it and reading, even as the server stops
 - that the wild birds' turns are played after everything that happens in a night
 - that all that a wild bird goes by can be read from the words for its seat
@@ -244,26 +257,43 @@ long a rival takes over a turn. These too are only tested:
   sent whole
 - reading commands, refusing names, gathering flocks, calling and shooing, and disconnections
 
+### The tests
+
+`stet prove` checks the proofs, and `stet test --scripts` runs the tests.
+
 src/roost.tests compares every word of four nights at once with a plain referee, src/referee.tests.
 Its wild birds play as people do, from just the words that they're sent (src/reader.tests).
 src/privacy.tests plays whole nights of three to five birds twice, changing what one of them can't
-know. src/main.tests runs the server on a simulated network. In test/flocks.py, bots play forty
-nights at once against the built server, and check their charts and scores against the cave at dawn.
-test/long_night.py times a thousand rounds with four wild birds. test/all_ledges.py flies to every
-ledge of a cave by typing its listed route, and checks that a flood of `ledges` buys no time.
-test/slow_readers.py reads slowly through floods and dawns, and test/crowd.py times the turns of a
-thousand silent nights. slow/late_typing.py tries the minute's limit, and has to be run by hand.
+know. The tests in src/scenes/ run the server on a simulated network, with a file for each subject.
+
+The scripts run the built server, which test/harness.py starts and stops for them.
+
+- In test/flocks.py, bots play forty nights at once, and check their charts and scores against the
+  cave at dawn.
+- test/long_night.py times a thousand rounds with four wild birds.
+- test/all_ledges.py flies to every ledge of a cave by typing its listed route, and checks that a
+  flood of `ledges` buys no time.
+- test/slow_readers.py reads slowly through floods and dawns.
+- test/crowd.py times the turns of a thousand silent nights.
+- test/options.py tries bad options, and a port that's in use.
+- slow/late_typing.py tries the minute's limit. It takes some minutes, so run it by hand, as
+  `PROGRAM=tmp/main slow/late_typing.py`.
 
 ## The code
 
 | Files in src/ | Their job |
 |-|-|
-| grid, paths, digging, cave | the cave, and shortest paths through it |
+| grid, digging, cave | the cave |
+| paths | distances through it, and the routes that `ledges` lists and wild birds fly |
 | sound, flight, chart, bird | what a bird hears, touches and knows |
 | turns, game, score | the rules |
+| sheet, view | a chart laid out in rows, and the view of it that `ledges` and wild birds go by |
 | ledges, proofs/ledges | the list of free ledges, and the proof that its routes can be flown |
 | wild | how a wild bird chooses its move |
 | news, night | who is told what |
 | privacy, proofs/privacy | the proof that nobody is told more and no wild bird cheats, and its lemmas |
-| command, picture, narration, player | what players type, and the words and pictures that they read |
+| command, narration, picture | what players type, and the words and pictures that they read |
+| player, entrance | names, and the flock that's gathering |
+| outbox | what's queued for a person, what a slow reader is spared, and when one is put out |
+| timekeeping | ending the turns that run out |
 | roost, talk, main | the shared state, the connections and the options |
